@@ -1,0 +1,31 @@
+fn sample() -> Origin {
+  day = Date { year: 2027, month: 1, day: 9 }
+  Origin { office: "Elm Street", district: "North", language: "so", day }
+}
+
+test "a heading shows each label, sharp or blurred" {
+  expect sample().labels(:nothing).heading()
+    == "Office: Elm Street\nLanguage: so\nDay: 2027-01-09\n"
+  expect sample().labels(:everything).heading()
+    == "District: North\nLanguage: (withheld)\nMonth: 2027-01\n"
+}
+
+test "each blur gives a different heading, even if an office is named after its district" {
+  origin = Origin { ..sample(), office: "North" }
+  expect Set.of(Blur.all.map(blur => origin.labels(blur).heading())).size == 8
+}
+
+test "the same month of another year is another month" {
+  next_year = Origin { ..sample(), day: Date { year: 2028, month: 1, day: 9 } }
+  expect next_year.labels(:everything) != sample().labels(:everything)
+}
+
+test "a name can't add a line to a heading, or pass for another" {
+  expect is_name("Côte-Sud 2")
+  expect not is_name(each("", " ", "Elm ", "Elm\nDay: 2027-01-09", "Elm\u{1b}[0m"))
+}
+
+test "a language has one spelling, and can't pass for a withheld one" {
+  expect is_language(each("en", "pt-br", "es-419"))
+  expect not is_language(each("", "EN", "en ", "(withheld)"))
+}
