@@ -1,0 +1,64 @@
+// A box is the folder that the kiosks share. This module has its layout and its settings.
+//
+//     holding/                 private to the kiosks' account
+//       settings.json
+//       waiting/               a file for each comment
+//     released/                a folder for each batch, for staff
+//
+// `waiting` is one level down because its own times show when the latest comment came.
+import error
+import file_details
+import io
+import json { Json }
+import ./crowds { CrowdSize }
+import ./labels { Name }
+
+// `districts` gives the district of each office.
+pub data Settings { crowd_size: CrowdSize, districts: Map<Name, Name> }
+Settings is Json { is_saved = true }
+
+pub fn holding(box: Path) -> Path { "{box}/holding" }
+pub fn waiting(box: Path) -> Path { "{box}/holding/waiting" }
+pub fn released(box: Path) -> Path { "{box}/released" }
+fn settings_file(box: Path) -> Path { "{box}/holding/settings.json" }
+
+// Makes a box, or adds offices to one. The settings are saved last, so a box that has them is
+// whole.
+pub fn set_up(box: Path, wanted: Settings) {
+  make_shared_folder(box, 0o755)
+  make_shared_folder(released(box), 0o750)
+  io.make_private_folders(holding(box))
+  io.make_private_folders(waiting(box))
+  io.update(settings_file(box), contents => {
+    var settings = if contents is some(saved) { decode_settings(box, saved) } else { wanted }
+
+    // The comments that are waiting were given on the promise of this size.
+    if settings.crowd_size != wanted.crowd_size {
+      fail error.other("this box's crowd size is {settings.crowd_size}, and can't be changed")
+    }
+
+    for office, district in wanted.districts { settings.districts[office] = district }
+    json.encode(settings).into_bytes()
+  })
+}
+
+// A folder that's already there keeps the permissions that its owner gave it.
+fn make_shared_folder(folder: Path, mode: Int) {
+  file_details.make_folder(folder, mode) catch io.Error { reason: :exists, .. } {
+    io.sync_parent(folder)
+  }
+}
+
+pub fn read_settings(box: Path) -> Settings {
+  saved = io.read(settings_file(box)) catch io.Error { reason: :missing, .. } {
+    fail error.other("{box} isn't a box: run setup first")
+  }
+
+  decode_settings(box, saved)
+}
+
+fn decode_settings(box: Path, saved: [u8]) -> Settings {
+  json.decode_saved<Settings>(saved) catch e {
+    fail error.other("{settings_file(box)} is damaged: {e}")
+  }
+}
