@@ -6,7 +6,7 @@ pub type Name = Text where is_name(it), "has to be one line of text, with no spa
 
 // A language's code or name, such as en, pt-br or somali. It has only one spelling, since a
 // difference in case would split a crowd.
-pub type Language = Text where is_language(it), "has to be letters, digits and hyphens, such as en"
+pub type Language = Text where is_language(it)
 
 fn is_name(text: Str) -> Bool {
   not text.is_empty()

@@ -1,14 +1,19 @@
 // The command line. Each command is a short run of its own, and any number may share one box.
 import cli
+import error
 import io
 import system
+import time { Date }
+import zone
 import ./box
 import ./crowds { CrowdSize }
-import ./labels { Name }
+import ./labels { Language, Name, Origin }
+import ./waiting
 
 // Collects comments from kiosks, and releases them only in crowds.
 type Command =
   | setup(box: cli.File, Setup)  // make a box for comments, or add offices to one
+  | drop(box: cli.File, Drop)    // add the comment that's on standard input
 
 data Setup {
   crowd: CrowdSize,  // the fewest comments that may share their labels
@@ -17,8 +22,18 @@ data Setup {
 
 type Offices = List<(Name, Name)> where not it.is_empty(), "is needed"
 
+data Drop {
+  office: Name,    // the kiosk's office
+  language: Text,  // the comment's language, such as en or pt-BR
+  date: Date?,     // the day that it was written, if that isn't today
+}
+
 Command is cli.Cli
 Setup is cli.Cli { crowd as "--crowd N", offices as "--office OFFICE=DISTRICT" }
+
+Drop is cli.Cli {
+  office as "--office OFFICE", language as "--language CODE", date as "--date YYYY-MM-DD"
+}
 
 fn set_up(folder: Path, options: Setup) -> u8 {
   districts = Map.of_pairs(options.offices)
@@ -32,9 +47,24 @@ fn set_up(folder: Path, options: Setup) -> u8 {
   0
 }
 
+fn drop(folder: Path, options: Drop) -> u8 {
+  language = Language.of(options.language.lower_ascii()) else return cli.report(
+    cli.invalid("crowds", "--language has to be letters, digits and hyphens")
+  )
+
+  settings = box.read_settings(folder)
+  office = options.office
+  district = settings.districts.get(office) else fail error.other("this box has no office {office}")
+  typed = io.read_stdin()
+  day = options.date else zone.local(system.time_zone()).to_local(Clock.now()).date
+  waiting.add(folder, Origin { office, district, language, day }, typed)
+  0
+}
+
 fn run(command: Command) -> u8 {
   match command {
     :setup(folder, options) => set_up(folder.path(), options)
+    :drop(folder, options) => drop(folder.path(), options)
   }
 }
 

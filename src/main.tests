@@ -1,6 +1,7 @@
 // These tests run the real main on a simulated machine.
 import server/scenarios {
-  CommandResult, check_all_or_nothing, check_concurrent, read_file, run_command, write_file,
+  CommandResult, check_all_or_nothing, check_concurrent, main_host, power_loss, read_file,
+  run_command, write_file,
 }
 
 const setup = "setup box --crowd 2 --office Elm=North --office Oak=North --office Pier=South"
@@ -14,6 +15,23 @@ fn with_box(scene: fn()) {
     expect run_command(setup) == CommandResult {}
     scene()
   })
+}
+
+// The text of each file below a folder, by its path.
+fn files_in(folder: Str) -> Map<Text, Text> {
+  main_host().edit_disk(disk => {
+    var found = Map<Text, Text>()
+    for path, contents in disk.files {
+      if path.starts_with("{folder}/") { found[path] = contents.utf8_lossy() }
+    }
+
+    found
+  })
+}
+
+fn drop_comment(text: Str, office: Str = "Elm", language: Str = "en", day: Str = "2027-01-09") {
+  command = "drop box --office {office} --language {language} --date {day}"
+  expect run_command(command, input: text) == CommandResult {}
 }
 
 fn refusal(message: Str) -> CommandResult {
@@ -59,4 +77,29 @@ test "whatever fails, setup is all or nothing" with scenarios {
 
 test "two setups at once agree on one crowd size" with scenarios {
   on_new_machine(() => check_concurrent(setup, "setup box --crowd {each(2, 3)} --office Bay=West"))
+}
+
+test "a dropped comment is kept with its district, through a power loss" with scenarios {
+  with_box(() => {
+    drop_comment("Muito lento\r\n", office: "Pier", language: "pt-BR")
+    power_loss()
+    origin = `{"office":"Pier","district":"South","language":"pt-br","day":"2027-01-09"}`
+    expect files_in("box/holding/waiting").values()
+      == [`{"origin":` + origin + `,"text":"Muito lento"}`]
+  })
+}
+
+test "a drop that's refused keeps nothing" with scenarios {
+  with_box(() => {
+    command = "drop box --office Elm --language en"
+    expect run_command(command, input: " \n") == refusal("the comment is empty")
+    expect run_command(command, input: [0xff]) == refusal("the comment isn't UTF-8")
+    expect run_command("drop box --office Ash --language en", input: "hi")
+      == refusal("this box has no office Ash")
+    expect run_command("drop other --office Elm --language en", input: "hi")
+      == refusal(`"other" isn't a box: run setup first`)
+    expect run_command("drop box --office Elm --language e_n", input: "hi").exit_code == 2
+    expect run_command("{command} --date 2027-02-30", input: "hi").exit_code == 2
+    expect files_in("box/holding/waiting").is_empty()
+  })
 }
