@@ -1,0 +1,50 @@
+import system { FakeDisk }
+import time { Date }
+import unix
+import ./crowds { Comment }
+import ./labels { Origin }
+
+with Fs, Disk, FileInfo, FileControl = FakeDisk.new()
+
+fn members(texts: [Text]) -> List<Member> {
+  day = Date { year: 2027, month: 1, day: 9 }
+  origin = Origin { office: "Elm", district: "North", language: "so", day }
+  texts.map(text => Member { comment: Comment { id: "id-{text}", origin, text }, blur: :office })
+}
+
+fn details(path: Path) -> unix.Metadata {
+  file_details.metadata(path, follow: false) else panic("it's missing")
+}
+
+test "a file has the blurred labels and the text, and nothing else" {
+  write("batch", members(["a", "b"]))
+  heading = "District: North\nLanguage: so\nDay: 2027-01-09\n"
+  expect io.list_names("batch").map(name => io.read_text("batch/{name}")).sorted()
+    == ["{heading}\na\n", "{heading}\nb\n"]
+}
+
+test "names are fresh, times and modes are uniform, and inodes follow the names" {
+  Fs.default_umask = 0o077
+  write("batch", members(["a", "b", "c", "d", "e", "f"]))
+  uniform = FileTime.of(Date { year: 2000, month: 1, day: 1 }.start_of_day())
+  folder = details("batch")
+  expect (folder.mode, folder.modified, folder.accessed) == (0o755, uniform, uniform)
+  names = io.list_names("batch")
+  expect names.size == 6 and names.all(name => name.size == 36 and not name.contains("id-"))
+  files = names.map(name => details("batch/{name}"))
+  expect files.all(file => (file.mode, file.modified, file.accessed) == (0o644, uniform, uniform))
+  expect files.map(file => file.inode).is_sorted()
+}
+
+test "every order of three comments is about as likely" {
+  var seen = Map<Text, Int>()
+  for _ in 0..600 {
+    write("batch", members(["a", "b", "c"]))
+    texts = io.list_names("batch").map(name => io.read_text("batch/{name}"))
+    seen.increment(texts.map(text => copy text.last_bytes(2)).join(""))
+    io.remove_tree("batch")
+  }
+
+  // Each count has a mean of 100 and a standard deviation of 9.
+  expect seen.size == 6 and seen.all((_, count) => 55 <= count <= 145)
+}
