@@ -3,6 +3,7 @@
 //     holding/                 private to the kiosks' account
 //       settings.json
 //       waiting/               a file for each comment
+//       draft/, claim/         a batch on its way out (see release.stet)
 //     released/                a folder for each batch, for staff
 //
 // `waiting` is one level down because its own times show when the latest comment came.
@@ -19,6 +20,8 @@ Settings is Json { is_saved = true }
 
 pub fn holding(box: Path) -> Path { "{box}/holding" }
 pub fn waiting(box: Path) -> Path { "{box}/holding/waiting" }
+pub fn draft(box: Path) -> Path { "{box}/holding/draft" }
+pub fn claimed(box: Path) -> Path { "{box}/holding/claim" }
 pub fn released(box: Path) -> Path { "{box}/released" }
 fn settings_file(box: Path) -> Path { "{box}/holding/settings.json" }
 

@@ -8,12 +8,14 @@ import zone
 import ./box
 import ./crowds { CrowdSize }
 import ./labels { Language, Name, Origin }
+import ./release
 import ./waiting
 
 // Collects comments from kiosks, and releases them only in crowds.
 type Command =
-  | setup(box: cli.File, Setup)  // make a box for comments, or add offices to one
-  | drop(box: cli.File, Drop)    // add the comment that's on standard input
+  | setup(box: cli.File, Setup)      // make a box for comments, or add offices to one
+  | drop(box: cli.File, Drop)        // add the comment that's on standard input
+  | release(box: cli.File, Release)  // give staff every comment that has a crowd
 
 data Setup {
   crowd: CrowdSize,  // the fewest comments that may share their labels
@@ -28,7 +30,12 @@ data Drop {
   date: Date?,     // the day that it was written, if that isn't today
 }
 
+data Release {
+  wait: Duration = 1m,  // how long to wait for another release to end
+}
+
 Command is cli.Cli
+Release is cli.Cli
 Setup is cli.Cli { crowd as "--crowd N", offices as "--office OFFICE=DISTRICT" }
 
 Drop is cli.Cli {
@@ -61,10 +68,25 @@ fn drop(folder: Path, options: Drop) -> u8 {
   0
 }
 
+fn release_crowds(folder: Path, options: Release) -> u8 {
+  outcome = release.run(folder, options.wait) catch release.Busy {} {
+    return io.report(3, "crowds: another release is still running")
+  }
+
+  for delivery in outcome.deliveries {
+    Console.print("released {delivery.size} comments in {delivery.batch_name}")
+  }
+
+  Console.print("{outcome.still_waiting.with_noun("comment", "comments")} waiting")
+  for problem in outcome.problems { Log.line("crowds: skipped: {system.unquoted_line(problem)}") }
+  if outcome.problems.is_empty() { 0 } else { 1 }
+}
+
 fn run(command: Command) -> u8 {
   match command {
     :setup(folder, options) => set_up(folder.path(), options)
     :drop(folder, options) => drop(folder.path(), options)
+    :release(folder, options) => release_crowds(folder.path(), options)
   }
 }
 

@@ -1,7 +1,7 @@
 // These tests run the real main on a simulated machine.
 import server/scenarios {
-  CommandResult, check_all_or_nothing, check_concurrent, main_host, power_loss, read_file,
-  run_command, write_file,
+  CommandResult, check_all_or_nothing, check_concurrent, main_host, move_clock, power_loss,
+  read_file, run_command, write_file,
 }
 
 const setup = "setup box --crowd 2 --office Elm=North --office Oak=North --office Pier=South"
@@ -33,6 +33,12 @@ fn drop_comment(text: Str, office: Str = "Elm", language: Str = "en", day: Str =
   command = "drop box --office {office} --language {language} --date {day}"
   expect run_command(command, input: text) == CommandResult {}
 }
+
+// What staff can read, whatever the files are called.
+fn released() -> List<Text> { files_in("box/released").values().sorted() }
+
+// A released file, for a comment that `drop_comment` made with its usual labels.
+fn sharp(text: Str) -> Text { "Office: Elm\nLanguage: en\nDay: 2027-01-09\n\n{text}\n" }
 
 fn refusal(message: Str) -> CommandResult {
   CommandResult { exit_code: 1, stderr: "crowds: {message}\n" }
@@ -101,5 +107,65 @@ test "a drop that's refused keeps nothing" with scenarios {
     expect run_command("drop box --office Elm --language e_n", input: "hi").exit_code == 2
     expect run_command("{command} --date 2027-02-30", input: "hi").exit_code == 2
     expect files_in("box/holding/waiting").is_empty()
+  })
+}
+
+test "a release delivers the crowds in one batch, and keeps the rest" with scenarios {
+  with_box(() => {
+    drop_comment("a")
+    drop_comment("b")
+    drop_comment("c", office: "Oak", language: "so", day: "2027-01-02")
+    drop_comment("d", language: "so", day: "2027-01-03")
+    drop_comment("e", office: "Pier")
+    result = run_command("release box")
+    batch = files_in("box/released").keys()[0].split('/').list()[2]
+    expect result == CommandResult { stdout: "released 4 comments in {batch}\n1 comment waiting\n" }
+    blurred = "District: North\nLanguage: so\nMonth: 2027-01\n"
+    expect files_in("box/released/{batch}").values().sorted()
+      == ["{blurred}\nc\n", "{blurred}\nd\n", sharp("a"), sharp("b")]
+    expect files_in("box/holding").size == 2  // They're the settings and e.
+    expect run_command("release box") == CommandResult { stdout: "1 comment waiting\n" }
+    expect released().size == 4
+  })
+}
+
+test "a lone comment waits for years, and leaves when it has company" with scenarios {
+  with_box(() => {
+    drop_comment("a")
+    move_clock(24h * 365 * 20)
+    expect run_command("release box") == CommandResult { stdout: "1 comment waiting\n" }
+    expect released().is_empty()
+    drop_comment("b")
+    expect run_command("release box").exit_code == 0
+    expect released() == [sharp("a"), sharp("b")]
+  })
+}
+
+test "comments that have left don't count toward a later crowd" with scenarios {
+  with_box(() => {
+    for text in ["a", "b", "c"] {
+      drop_comment(text)
+      expect run_command("release box").exit_code == 0
+    }
+
+    expect released() == [sharp("a"), sharp("b")]
+  })
+}
+
+test "a damaged file or a stray copy is reported and kept, and joins no crowd" with scenarios {
+  with_box(() => {
+    drop_comment("a")
+    original = files_in("box/holding/waiting").entry_list()[0]
+    (path, contents, problem) = each(
+      ("{original.key}~", original.value, "wasn't made by drop"),
+      ("box/holding/waiting/{"0".repeat(32)}.json", copy original.value[..30], "is damaged"),
+    )
+    write_file(path, contents)
+    stderr = "crowds: skipped: \"{path}\" {problem}\n"
+    expect run_command("release box")
+      == CommandResult { exit_code: 1, stdout: "1 comment waiting\n", stderr }
+    drop_comment("b")
+    expect run_command("release box").exit_code == 1
+    expect released() == [sharp("a"), sharp("b")] and read_file(path) == contents
   })
 }

@@ -2,17 +2,22 @@
 // never held up by a release.
 import codec
 import error
+import file_changes
+import file_trees
 import io
 import json { Json }
 import unicode
 import ./box
+import ./crowds { Comment }
 import ./labels { Origin }
 
 data Saved { origin: Origin, text: Text }
 Saved is Json { is_saved = true }
 
+const name_bytes = 16
+
 // A name that says nothing about what it names, and is too long ever to come up twice.
-pub fn random_name() -> Text { codec.hex(Random.bytes(16)) }
+pub fn random_name() -> Text { codec.hex(Random.bytes(name_bytes)) }
 
 // The comment is on the disk when this returns. A release sees all of it or none.
 pub fn add(folder: Path, origin: Origin, typed: [u8]) {
@@ -29,3 +34,48 @@ fn tidy(typed: [u8]) -> Text {
 }
 
 expect tidy("\u{feff} one\r\n\r\n  two\rthree\r\n") == "one\n\n  two\nthree"
+
+// `problems` has a line for each file that isn't a comment, or can't be read.
+pub data Found { comments: List<Comment>, problems: List<Text> }
+
+// One bad file doesn't hold back the rest, and doesn't count toward a crowd.
+pub fn read_all(folder: Path) -> Found {
+  var found = Found { comments: [], problems: [] }
+  for name in io.list_names(box.waiting(folder)) {
+    if file_trees.is_unfinished(name) { continue }
+    comment = read_comment(folder, name) catch e {
+      found.problems.push("{e}")
+      continue
+    }
+
+    found.comments.push(comment)
+  }
+
+  found
+}
+
+fn read_comment(folder: Path, name: Str) -> Comment {
+  path: Path = "{box.waiting(folder)}/{name}"
+  if not is_comment_name(name) { fail error.other("{path} wasn't made by drop") }
+  contents = io.read(path)
+
+  // The decoder's own message could quote the comment, so it's left out.
+  saved = json.decode_saved<Saved>(contents) catch _ { fail error.other("{path} is damaged") }
+  Comment { id: name, origin: saved.origin, text: saved.text }
+}
+
+// An editor's backup of a comment has another kind of name, and mustn't be released as a second
+// one.
+fn is_comment_name(name: Str) -> Bool {
+  digits = name.strip_suffix(".json") else return false
+  digits.size == 2 * name_bytes and digits.bytes.all(digit => digit is '0'..='9' | 'a'..='f')
+}
+
+// The removals are on the disk when this returns. Comments that are already gone are no error.
+pub fn remove(folder: Path, ids: [Text]) {
+  for id in ids { io.remove("{box.waiting(folder)}/{id}", durable: false) }
+  io.sync(box.waiting(folder))
+}
+
+// Removes what killed drops have left. It spares the drops that are still running.
+pub fn remove_unfinished(folder: Path) { _ = file_changes.remove_temps(box.waiting(folder)) }
