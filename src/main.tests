@@ -1,7 +1,10 @@
 // These tests run the real main on a simulated machine.
+import io
+import sim
+import tasks
 import server/scenarios {
-  CommandResult, check_all_or_nothing, check_concurrent, main_host, move_clock, power_loss,
-  read_file, run_command, write_file,
+  CommandResult, check_all_or_nothing, check_concurrent, kill, main_host, move_clock, power_loss,
+  read_file, run_command, start_command, wait, write_file,
 }
 
 const setup = "setup box --crowd 2 --office Elm=North --office Oak=North --office Pier=South"
@@ -167,5 +170,161 @@ test "a damaged file or a stray copy is reported and kept, and joins no crowd" w
     drop_comment("b")
     expect run_command("release box").exit_code == 1
     expect released() == [sharp("a"), sharp("b")] and read_file(path) == contents
+  })
+}
+
+// Moves every batch out of the box, as staff may, and returns the comments' texts. Each batch has
+// to be made of crowds by itself.
+fn collect_batches() -> List<Text> {
+  var texts = List<Text>(), crowd_sizes = Map<(Text, Text), Int>()
+  for path, contents in files_in("box/released") {
+    (heading, some(text)) = contents.cut_text("\n\n") else panic("there's no heading")
+    crowd_sizes.increment((path.cut_last('/').0, heading))
+    texts.push(text.trim())
+  }
+
+  expect crowd_sizes.all((_, size) => size >= 2)
+  main_host().run_function(() => {
+    for name in io.list_names("box/released") { io.remove_tree("box/released/{name}") }
+  })
+
+  texts.sorted()
+}
+
+// Leaves a and b in one crowd, c and d in another, and one comment alone.
+fn drop_two_crowds() {
+  for text in ["a", "b"] { drop_comment(text) }
+  drop_comment("c", office: "Oak", language: "so")
+  drop_comment("d", office: "Oak", language: "vi")
+  drop_comment("alone", office: "Pier")
+}
+
+// Does what the next kiosk would, and returns the rest of the comments that staff get. Nothing may
+// come after those, even if the power fails, and only the lone comment may be left.
+fn recover() -> List<Text> {
+  result = run_command("release box")
+  expect result.exit_code == 0 and result.stdout.ends_with("1 comment waiting\n")
+  power_loss()
+  texts = collect_batches()
+  expect run_command("release box") == CommandResult { stdout: "1 comment waiting\n" }
+  expect files_in("box/holding").size == 2
+  texts
+}
+
+test "whatever fails in a release, staff get one whole batch, once" with scenarios {
+  with_box(() => {
+    drop_two_crowds()
+    result = simulate(() => run_command("release box"))
+    early = collect_batches()
+    expect early.size == 4 or (early.is_empty() and result.exit_code != 0)
+    expect early + recover() == ["a", "b", "c", "d"]
+  })
+}
+
+// Kills a release just before its nth file operation. Returns false if it had already ended.
+fn kill_release_at(operation: Int) -> Bool {
+  (_, killed) =
+    sim.pause_at_file_operation(operation, 1m, () => run_command("release box"), _ => kill())
+  killed is not none
+}
+
+const most_operations = 200
+
+test "a release that's killed at any point is finished by the next" with scenarios {
+  with_box(() => {
+    drop_two_crowds()
+    operation = each(1..=most_operations)
+    was_killed = kill_release_at(operation)
+    if operation == most_operations { expect not was_killed }  // So no point was left out.
+    power_cut = each("never", "before staff collect", "after staff collect")
+    if power_cut == "before staff collect" { power_loss() }
+    early = collect_batches()
+    if power_cut == "after staff collect" { power_loss() }
+    expect early.size is 0 | 4
+    expect early + recover() == ["a", "b", "c", "d"]
+  })
+}
+
+type Operation = Int where 1 <= it <= most_operations
+
+test "whatever fails while a killed release is finished, nothing is repeated" (operation: Operation)
+    with scenarios {
+  with_box(() => {
+    drop_two_crowds()
+    _ = kill_release_at(operation)
+    _ = simulate(() => run_command("release box"))
+    early = collect_batches()
+    expect early + recover() == ["a", "b", "c", "d"]
+  })
+}
+
+test "kiosks that drop and release at once, and fail, repeat and lose nothing" with scenarios {
+  with_box(() => {
+    drop_two_crowds()
+    texts = ["x", "y", "z"]
+    drops = simulate(() => tasks.map_index(3, kiosk => {
+      command = "drop box --office Elm --language en --date 2027-01-09"
+      dropped = run_command(command, input: texts[kiosk])
+      _ = run_command("release box")
+      dropped
+    }))
+
+    early = collect_batches()
+    for text in ["e", "f"] { drop_comment(text) }  // These are company for any that are left.
+    got = (early + recover()).sorted()
+    expect got.first_items(6) == ["a", "b", "c", "d", "e", "f"]
+    expect Set.of(got).size == got.size and got[6..].all(text => texts.has(text))
+
+    // A drop that failed may have been kept all the same.
+    for kiosk, text in texts { expect drops[kiosk].exit_code != 0 or got.has(text) }
+  })
+}
+
+test "a stalled release holds up other releases, but never a drop" with scenarios {
+  with_box(() => {
+    drop_two_crowds()
+    (first, second) = sim.pause_at_file_operation(
+      40,
+      1m,
+      () => run_command("release box"),
+      _ => {
+        drop_comment("late", office: "Pier")
+        run_command("release box --wait 1s")
+      },
+    )
+
+    expect first.exit_code == 0
+    expect second
+      == CommandResult { exit_code: 3, stderr: "crowds: another release is still running\n" }
+    expect run_command("release box").exit_code == 0
+    expect collect_batches() == ["a", "alone", "b", "c", "d", "late"]
+  })
+}
+
+test "a release doesn't disturb a drop that's under way" with scenarios {
+  with_box(() => {
+    drop_comment("a")
+    operation = each(1..=30)
+    (_, meanwhile) = sim.pause_at_file_operation(
+      operation,
+      1m,
+      () => drop_comment("b"),
+      _ => run_command("release box").exit_code,
+    )
+    expect meanwhile is none or (meanwhile == 0 and operation < 30)
+    expect run_command("release box").exit_code == 0
+    expect collect_batches() == ["a", "b"]
+  })
+}
+
+test "a crowd doesn't leave without a member that can't be read just then" with scenarios {
+  with_box(() => {
+    for text in ["a", "b", "c"] { drop_comment(text) }
+    path = files_in("box/holding/waiting").keys()[0]
+    main_host().edit_disk(disk => disk.denied = [path])
+    expect run_command("release box").exit_code == 1 and released().is_empty()
+    main_host().edit_disk(disk => disk.denied = [])
+    expect run_command("release box").exit_code == 0
+    expect collect_batches() == ["a", "b", "c"]
   })
 }

@@ -21,7 +21,7 @@ Manifest is Json { is_saved = true }
 
 pub data Delivery { batch_name: Text, size: Size }
 
-// `problems` has a line for each file that was left alone because it couldn't be read.
+// `problems` has a line for each file that was left alone because it isn't a comment.
 pub data Outcome { deliveries: List<Delivery>, still_waiting: Size, problems: List<Text> }
 
 // Another release held the lock for all of the wait.

@@ -35,15 +35,16 @@ fn tidy(typed: [u8]) -> Text {
 
 expect tidy("\u{feff} one\r\n\r\n  two\rthree\r\n") == "one\n\n  two\nthree"
 
-// `problems` has a line for each file that isn't a comment, or can't be read.
+// `problems` has a line for each file that isn't a comment.
 pub data Found { comments: List<Comment>, problems: List<Text> }
 
-// One bad file doesn't hold back the rest, and doesn't count toward a crowd.
+// A file that isn't a comment doesn't hold back the rest. But one that can't be read does, since it
+// may be a good comment, whose crowd would otherwise leave without it.
 pub fn read_all(folder: Path) -> Found {
   var found = Found { comments: [], problems: [] }
   for name in io.list_names(box.waiting(folder)) {
     if file_trees.is_unfinished(name) { continue }
-    comment = read_comment(folder, name) catch e {
+    comment = read_comment(folder, name) catch error.Error(e) {
       found.problems.push("{e}")
       continue
     }
