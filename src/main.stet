@@ -19,7 +19,7 @@ type Command =
 
 data Setup {
   crowd: CrowdSize,  // the fewest comments that may share their labels
-  offices: Offices,  // an office and its district (repeat it for each office)
+  offices: Offices,  // an office and its district
 }
 
 type Offices = List<(Name, Name)> where not it.is_empty(), "is needed"
