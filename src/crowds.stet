@@ -15,23 +15,105 @@ pub fn Member.labels(self) -> Labels { @comment.origin.labels(@blur) }
 
 pub data Plan { leaving: List<Member>, staying: List<Comment> }
 
+// Every combination of labels among the members is shared by at least `crowd_size` of them.
+pub spec fn nobody_stands_out(members: [Member], crowd_size: Int) -> Bool {
+  every member in members {
+    members.count(other => other.labels() == member.labels()) >= crowd_size
+  }
+}
+
+// How many of the comments would have these labels under this blur.
+spec fn group_size(comments: [Comment], blur: Blur, shown: Labels) -> Int {
+  comments.count(comment => comment.origin.labels(blur) == shown)
+}
+
+spec fn has_no_crowd(comments: [Comment], blur: Blur, crowd_size: Int) -> Bool {
+  every shown: Labels { group_size(comments, blur, shown) < crowd_size }
+}
+
+// How many times the plan has this comment, whether it leaves or stays.
+spec fn Plan.copies_of(self, comment: Comment) -> Int {
+  @leaving.count(member => member.comment == comment) + @staying.count(other => other == comment)
+}
+
+// Like `group_size`, for the comments that stay, or leave with a later blur than this one.
+spec fn Plan.passed_over(self, blur: Blur, shown: Labels) -> Int {
+  group_size(@staying, blur, shown) + @leaving.count(
+    member => Int(member.blur) > Int(blur) and member.comment.origin.labels(blur) == shown
+  )
+}
+
 // Tries each blur in turn, from the sharpest, on the comments that have no crowd yet.
 pub fn plan(waiting: [Comment], crowd_size: CrowdSize) -> Plan {
-  var result = Plan { leaving: [], staying: copy waiting }
-  for blur in Blur.all { result.gather(blur, crowd_size) }
-  result
+  claim nobody_stands_out(result.leaving, crowd_size)
+
+  // No comment is lost, repeated, changed or made up.
+  claim every comment: Comment {
+    result.copies_of(comment) == waiting.count(other => other == comment)
+  }
+
+  // No crowd is kept waiting, and none is blurred when an earlier blur would have done.
+  claim every blur: Blur, shown: Labels { result.passed_over(blur, shown) < crowd_size }
+
+  var planned = Plan { leaving: [], staying: copy waiting }
+  for done, blur in Blur.all {
+    invariant nobody_stands_out(planned.leaving, crowd_size)
+    invariant every comment: Comment {
+      planned.copies_of(comment) == waiting.count(other => other == comment)
+    }
+
+    invariant every member in planned.leaving { Int(member.blur) < done }
+    invariant every tried: Blur, shown: Labels {
+      if Int(tried) < done { planned.passed_over(tried, shown) < crowd_size }
+    }
+
+    planned.gather(blur, crowd_size)
+  }
+
+  planned
 }
 
 // Moves every group that's large enough under this blur from `staying` to `leaving`.
 fn Plan.gather(edit self, blur: Blur, crowd_size: CrowdSize) {
+  claim if nobody_stands_out(old @leaving, crowd_size) { nobody_stands_out(@leaving, crowd_size) }
+  claim every comment: Comment { @copies_of(comment) == (old self).copies_of(comment) }
+  claim has_no_crowd(@staying, blur, crowd_size)
+  claim every member in @leaving { member.blur == blur or (old @leaving).has(member) }
+  claim every earlier: Blur, shown: Labels {
+    if Int(earlier) < Int(blur) {
+      @passed_over(earlier, shown) == (old self).passed_over(earlier, shown)
+    }
+  }
+
   sizes = group_sizes(@staying, blur)
   crowded = @staying.filter(comment => sizes[comment.origin.labels(blur)] >= crowd_size)
   @staying.retain(comment => sizes[comment.origin.labels(blur)] < crowd_size)
-  @leaving.append(crowded.map(comment => Member { comment, blur }))
+  joining = crowded.map(comment => Member { comment, blur })
+
+  // A group moves whole, so each of its members brings the whole of its crowd along.
+  prove every shown: Labels {
+    if group_size(old @staying, blur, shown) >= crowd_size {
+      joining.count(member => member.labels() == shown) == group_size(old @staying, blur, shown)
+    }
+  }
+
+  prove nobody_stands_out(joining, crowd_size)
+  proof crowds_join(@leaving, joining, crowd_size)
+  @leaving.append(joining)
 }
 
 fn group_sizes(comments: [Comment], blur: Blur) -> Map<Labels, Int> {
+  claim every shown: Labels {
+    (result.get(shown) else 0) == group_size(comments, blur, shown)
+  }
+
   var sizes = Map<Labels, Int>()
   for comment in comments { sizes.increment(comment.origin.labels(blur)) }
   sizes
+}
+
+proof fn crowds_join(first: [Member], second: [Member], crowd_size: Int) {
+  claim if nobody_stands_out(first, crowd_size) and nobody_stands_out(second, crowd_size) {
+    nobody_stands_out(first + second, crowd_size)
+  }
 }
