@@ -5,11 +5,19 @@ import io
 import system
 import time { Date }
 import zone
+import ./batch
 import ./box
 import ./crowds { CrowdSize }
 import ./labels { Language, Name, Origin }
 import ./release
 import ./waiting
+
+// Whatever command writes a batch, it's made of crowds of the size that the box's settings give.
+claim before batch.write(_, members) {
+  any box.read_settings(_) returned settings {
+    crowds.nobody_stands_out(members, settings.crowd_size)
+  }
+}
 
 // Collects comments from kiosks, and releases them only in crowds.
 type Command =

@@ -28,6 +28,10 @@ pub data Outcome { deliveries: List<Delivery>, still_waiting: Size, problems: Li
 pub data Busy {}
 
 pub fn run(folder: Path, wait: Duration) -> Outcome {
+  // Comments are only read after the lock is taken and any earlier claim is finished.
+  claim before waiting.read_all(_) { io.lock returned _ and finish_claim returned _ }
+  claim before finish_claim(_) { io.lock returned _ }
+
   crowd_size = box.read_settings(folder).crowd_size
   _turn = io.lock("{box.holding(folder)}/", wait) catch io.Error { reason: :busy, .. } {
     fail Busy {}
@@ -49,6 +53,10 @@ pub fn run(folder: Path, wait: Duration) -> Outcome {
 }
 
 fn make_claim(folder: Path, members: [Member]) {
+  // A draft only becomes a claim once all of it has been written and synced.
+  claim before io.sync_tree(_) { batch.write returned _ and io.save returned _ }
+  claim before io.rename_new(from, _, _) { io.sync_tree(from) returned _ }
+
   draft = box.draft(folder)
   file_details.make_folder(draft, 0o700, durable: false)
   batch.write("{draft}/batch", members)
@@ -66,6 +74,13 @@ fn make_claim(folder: Path, members: [Member]) {
 // call it again. An earlier releaser may have died between a rename and its sync, so this syncs
 // each rename itself before it acts on it.
 fn finish_claim(folder: Path) -> Delivery? {
+  // The originals go after their claim is durable, and before their batch leaves. So there's always
+  // a copy of a comment, and none that could be released again.
+  claim before waiting.remove(_, _) { io.sync_parent returned _ }
+  claim before io.rename_new(_, _, _) {
+    any read_manifest(_) returned listed { waiting.remove(ids: listed.ids) returned _ }
+  }
+
   claimed = box.claimed(folder)
   if not io.exists(claimed) { return none }
 
@@ -73,8 +88,6 @@ fn finish_claim(folder: Path) -> Delivery? {
   if io.exists("{claimed}/batch") {
     io.sync_parent(claimed)
     manifest = read_manifest("{claimed}/manifest.json")
-
-    // The originals go first. So once the batch has left, nothing remains to be released again.
     waiting.remove(folder, manifest.ids)
     io.rename_new("{claimed}/batch", "{box.released(folder)}/{manifest.batch_name}")
     delivery = Delivery { batch_name: manifest.batch_name, size: manifest.ids.size }
