@@ -328,3 +328,15 @@ test "a crowd doesn't leave without a member that can't be read just then" with 
     expect collect_batches() == ["a", "b", "c"]
   })
 }
+
+test "a batch that can't be delivered is kept for the next release" with scenarios {
+  with_box(() => {
+    drop_two_crowds()
+    main_host().run_function(() => io.remove("box/released"))
+    result = run_command("release box")
+    expect result.exit_code == 1
+      and result.stderr.contains("a delivery to box/released that failed")
+    expect run_command(setup).exit_code == 0
+    expect recover() == ["a", "b", "c", "d"]
+  })
+}

@@ -89,7 +89,11 @@ fn finish_claim(folder: Path) -> Delivery? {
     io.sync_parent(claimed)
     manifest = read_manifest("{claimed}/manifest.json")
     waiting.remove(folder, manifest.ids)
-    io.rename_new("{claimed}/batch", "{box.released(folder)}/{manifest.batch_name}")
+    outbox = box.released(folder)
+    io.rename_new("{claimed}/batch", "{outbox}/{manifest.batch_name}") catch e {
+      fail error.other("the next release will finish a delivery to {outbox} that failed: {e}")
+    }
+
     delivery = Delivery { batch_name: manifest.batch_name, size: manifest.ids.size }
   }
 
