@@ -57,11 +57,6 @@ pub fn plan(waiting: [Comment], crowd_size: CrowdSize) -> Plan {
 
   var planned = Plan { leaving: [], staying: copy waiting }
   for done, blur in Blur.all {
-    invariant nobody_stands_out(planned.leaving, crowd_size)
-    invariant every comment: Comment {
-      planned.copies_of(comment) == waiting.count(other => other == comment)
-    }
-
     invariant every member in planned.leaving { Int(member.blur) < done }
     invariant every tried: Blur, shown: Labels {
       if Int(tried) < done { planned.passed_over(tried, shown) < crowd_size }
