@@ -11,7 +11,11 @@ pub data Comment { id: Text, origin: Origin, text: Text }
 // A comment that has found a crowd.
 pub data Member { comment: Comment, blur: Blur }
 
-pub fn Member.labels(self) -> Labels { @comment.origin.labels(@blur) }
+pub fn Member.labels(self) -> Labels {
+  claim result.are_true_of(@comment.origin) and result == @comment.origin.labels(@blur)
+
+  @comment.origin.labels(@blur)
+}
 
 pub data Plan { leaving: List<Member>, staying: List<Comment> }
 

@@ -81,6 +81,9 @@ fn finish_claim(folder: Path) -> Delivery? {
     any read_manifest(_) returned listed { waiting.remove(ids: listed.ids) returned _ }
   }
 
+  // A claim isn't forgotten until its delivery is durable.
+  claim before io.remove_tree(_, _) { io.sync(box.released(folder)) returned _ }
+
   claimed = box.claimed(folder)
   if not io.exists(claimed) { return none }
 
