@@ -17,6 +17,26 @@
 3. If my group is too small, my comment keeps waiting, however old it is. If it's large enough, the
    next release takes it.
 4. My labels are true, and are blurred only if sharper ones would have left me without a crowd.
-5. Nothing but the labels and my words says where or when I wrote: not the file's name, its times,
-   or its place in the batch.
+5. In a batch, nothing but the labels and my words says where or when I wrote: not the file's name,
+   its times, or its place among the others.
 6. Staff see a whole batch or none of it, and can't see what's still waiting.
+
+## Other rules
+- The crowd size is at least 2, and is fixed when the box is made. A later setup may add offices or
+  move them. A waiting comment keeps the district that its office had when it was dropped.
+- A drop is refused if its office isn't in the box, or if its text is blank or isn't UTF-8.
+- A comment's line endings become LF, and a byte-order mark and the space around it are dropped. The
+  rest is delivered as it was typed, even control characters.
+- A language is ASCII letters, digits and hyphens, and its case is ignored. An office's name has to
+  match exactly.
+- A comment is dated by the kiosk's time zone, unless `--date` gives a day, which may be any.
+- A drop that exits with 0 has been kept. One that fails or is killed may have been, so trying again
+  can add a second comment. Two drops with the same words are two comments.
+- A group that's large enough leaves whole. None of it is held back or blurred to make company for
+  others, and comments that have left don't count toward a later crowd.
+- A release makes at most one new batch, with all of its crowds shuffled together.
+- A file in holding/waiting that's damaged, or wasn't made by a drop, is reported and left there, and
+  the release goes on. One that can't be read stops the release, so that its crowd doesn't leave
+  without it.
+- A power cut in the instant after a batch appears can take it back. It's then delivered again under
+  the same name, so anyone who has already copied it can tell.
