@@ -41,8 +41,8 @@ only one that can open box/holding. Let staff in through the group of box/releas
   `ps` on that machine.
 
 ## What's proved
-- Every batch that's written is made from comments whose labels are each shared by at least the
-  number that was read from the box's settings.
+- Among the comments that are chosen for a batch, every combination of labels is shared by at least
+  the number that was read from the box's settings.
 - Those labels are true of their comments.
 - The plan for a release puts each comment that was read either in the batch or back to wait, once
   and unchanged. No group that's large enough is left waiting, or passed over for a later blur.
