@@ -6,10 +6,14 @@ import ./labels { Origin }
 
 with Fs, Disk, FileInfo, FileControl = FakeDisk.new()
 
+// Their labels are all the same, but their hidden offices, languages and days all differ.
 fn members(texts: [Text]) -> List<Member> {
-  day = Date { year: 2027, month: 1, day: 9 }
-  origin = Origin { office: "Elm", district: "North", language: "so", day }
-  texts.map(text => Member { comment: Comment { id: "id-{text}", origin, text }, blur: :office })
+  List.filled_by(texts.size, index => {
+    day = Date { year: 2027, month: 1, day: 1 + index }
+    origin = Origin { office: "Office {index}", district: "North", language: "l{index}", day }
+    text = texts[index]
+    Member { comment: Comment { id: "id-{text}", origin, text }, blur: :everything }
+  })
 }
 
 fn details(path: Path) -> unix.Metadata {
@@ -18,19 +22,19 @@ fn details(path: Path) -> unix.Metadata {
 
 test "a file has the blurred labels and the text, and nothing else" {
   write("batch", members(["a", "b"]))
-  heading = "District: North\nLanguage: so\nDay: 2027-01-09\n"
+  heading = "District: North\nLanguage: (withheld)\nMonth: 2027-01\n"
   expect io.list_names("batch").map(name => io.read_text("batch/{name}")).sorted()
     == ["{heading}\na\n", "{heading}\nb\n"]
 }
 
 test "names are fresh, times and modes are uniform, and inodes follow the names" {
   Fs.default_umask = 0o077
-  write("batch", members(["a", "b", "c", "d", "e", "f"]))
+  write("batch", members(List.filled_by(20, index => "text {index}")))
   uniform = FileTime.of(Date { year: 2000, month: 1, day: 1 }.start_of_day())
   folder = details("batch")
   expect (folder.mode, folder.modified, folder.accessed) == (0o755, uniform, uniform)
   names = io.list_names("batch")
-  expect names.size == 6 and names.all(name => name.size == 36 and not name.contains("id-"))
+  expect names.size == 20 and names.all(name => name.size == 36 and not name.contains("id-"))
   files = names.map(name => details("batch/{name}"))
   expect files.all(file => (file.mode, file.modified, file.accessed) == (0o644, uniform, uniform))
   expect files.map(file => file.inode).is_sorted()

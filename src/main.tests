@@ -173,6 +173,30 @@ test "a damaged file or a stray copy is reported and kept, and joins no crowd" w
   })
 }
 
+// Whether the text has any eight characters in a row from the name.
+fn echoes(text: Str, name: Str) -> Bool {
+  any start in 0..=name.size - 8 { text.contains(name[start..start + 8]) }
+}
+
+test "the names that staff get owe nothing to the names that comments waited under" with scenarios {
+  with_box(() => {
+    for text in ["a", "b", "c"] { drop_comment(text) }
+    originals = files_in("box/holding/waiting")
+    var seen_names = originals.keys().map(path => copy path.last_bytes(37).trim_suffix(".json"))
+
+    // The same files are released twice, so a name that's worked out from them would come again.
+    for _ in 0..2 {
+      for path, contents in originals { write_file(path, contents) }
+      expect run_command("release box").exit_code == 0
+      paths = files_in("box/released").keys()
+      expect paths.all(path => not seen_names.any(name => echoes(path, name)))
+      seen_names.append(paths.map(path => copy path.last_bytes(36).trim_suffix(".txt")))
+      seen_names.push(paths[0].cut_last('/').0.last_bytes(32))
+      expect collect_batches() == ["a", "b", "c"]
+    }
+  })
+}
+
 // Moves every batch out of the box, as staff may, and returns the comments' texts. Each batch has
 // to be made of crowds by itself.
 fn collect_batches() -> List<Text> {
