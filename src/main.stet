@@ -63,6 +63,25 @@ fn set_up(folder: Path, options: Setup) -> u8 {
 }
 
 fn drop(folder: Path, options: Drop) -> u8 {
+  // A drop changes nothing that staff can see: all that it writes is a new file in the waiting
+  // folder. And it doesn't report success without that file.
+  claim never uses files except [files.read, io.save_new]
+  claim before io.save_new(path, _, _) {
+    any waiting.new_id returned id { path == waiting.file_of(folder, id) }
+  }
+
+  claim if succeeds and result == 0 { io.save_new returned _ }
+
+  // The comment is filed under the kiosk's office and that office's district.
+  claim before waiting.add(_, origin, _) {
+    origin.office == options.office
+      and origin.language == options.language.lower_ascii()
+      and (options.date is none or options.date == origin.day)
+      and any box.read_settings(from) returned settings {
+        from == folder and settings.districts.get(options.office) == origin.district
+      }
+  }
+
   language = Language.of(options.language.lower_ascii()) else return cli.report(
     cli.invalid("crowds", "--language has to be letters, digits and hyphens")
   )

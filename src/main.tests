@@ -1,7 +1,9 @@
 // These tests run the real main on a simulated machine.
+import file_details
 import io
 import sim
 import tasks
+import unix
 import server/scenarios {
   CommandResult, check_all_or_nothing, check_concurrent, kill, main_host, move_clock, power_loss,
   read_file, run_command, start_command, wait, write_file,
@@ -194,6 +196,58 @@ test "the names that staff get owe nothing to the names that comments waited und
       seen_names.push(paths[0].cut_last('/').0.last_bytes(32))
       expect collect_batches() == ["a", "b", "c"]
     }
+  })
+}
+
+// All that someone who can't open box/holding can find out about the box, including that folder's
+// own times. Times of access are left out, since looking changes them.
+fn seen_by_staff() -> Map<Text, unix.Metadata> {
+  main_host().run_function(() => {
+    entries = io.walk(".", below => below != "box/holding")
+    Map.of(entries, entry => {
+      details = file_details.metadata(entry.path, follow: false) else panic("it's missing")
+      (copy entry.name, unix.Metadata { ..details, accessed: details.modified })
+    })
+  })
+}
+
+test "staff see no trace of a drop, or of a release that has nothing for them" with scenarios {
+  with_box(() => {
+    for text in ["a", "b"] { drop_comment(text) }
+    expect run_command("release box").exit_code == 0
+    before = seen_by_staff()
+
+    // They're the box, its two folders, the batch and its two files.
+    expect before.count((path, _) => path.starts_with("box")) == 6
+    wait(1h)
+    drop_comment("c")
+    expect seen_by_staff() == before
+    expect run_command("drop box --office Ash --language en", input: "d").exit_code == 1
+    expect run_command("release box") == CommandResult { stdout: "1 comment waiting\n" }
+    expect seen_by_staff() == before
+  })
+}
+
+test "staff see no trace of a drop that fails or dies" with scenarios {
+  with_box(() => {
+    before = seen_by_staff()
+    wait(1h)
+    command = "drop box --office Elm --language en --date 2027-01-09"
+    _ = simulate(() => run_command(command, input: "a"))
+    expect seen_by_staff() == before
+  })
+}
+
+test "a waiting comment keeps its district when its office moves" with scenarios {
+  with_box(() => {
+    drop_comment("a", office: "Oak")
+    expect run_command("setup box --crowd 2 --office Oak=South") == CommandResult {}
+    drop_comment("b", office: "Pier")
+    expect run_command("release box") == CommandResult { stdout: "2 comments waiting\n" }
+    drop_comment("c")
+    expect run_command("release box").exit_code == 0
+    blurred = "District: North\nLanguage: en\nDay: 2027-01-09\n"
+    expect released() == ["{blurred}\na\n", "{blurred}\nc\n"]
   })
 }
 

@@ -19,11 +19,22 @@ const name_bytes = 16
 // A name that says nothing about what it names, and is too long ever to come up twice.
 pub fn random_name() -> Text { codec.hex(Random.bytes(name_bytes)) }
 
+// The file that the comment with this id waits in.
+pub fn file_of(folder: Path, id: Str) -> Path { "{box.waiting(folder)}/{id}" }
+
 // The comment is on the disk when this returns. A release sees all of it or none.
 pub fn add(folder: Path, origin: Origin, typed: [u8]) {
+  // What's saved is this comment, and it's saved once.
+  claim before io.save_new(_, contents, _) {
+    not io.save_new called
+      and any tidy(_) returned text { json.spells(contents, Saved { origin, text }) }
+  }
+
   saved = Saved { origin, text: tidy(typed) }
-  io.save_new("{box.waiting(folder)}/{random_name()}.json", json.encode(saved))
+  io.save_new(file_of(folder, new_id()), json.encode(saved))
 }
+
+fn new_id() -> Text { "{random_name()}.json" }
 
 // Kiosks differ in their line endings and byte-order marks, which could give an office away.
 fn tidy(typed: [u8]) -> Text {
@@ -56,7 +67,7 @@ pub fn read_all(folder: Path) -> Found {
 }
 
 fn read_comment(folder: Path, name: Str) -> Comment {
-  path: Path = "{box.waiting(folder)}/{name}"
+  path = file_of(folder, name)
   if not is_comment_name(name) { fail error.other("{path} wasn't made by drop") }
   contents = io.read(path)
 
@@ -74,7 +85,7 @@ fn is_comment_name(name: Str) -> Bool {
 
 // The removals are on the disk when this returns. Comments that are already gone are no error.
 pub fn remove(folder: Path, ids: [Text]) {
-  for id in ids { io.remove("{box.waiting(folder)}/{id}", durable: false) }
+  for id in ids { io.remove(file_of(folder, id), durable: false) }
   io.sync(box.waiting(folder))
 }
 

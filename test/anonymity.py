@@ -19,11 +19,26 @@ def birth_and_change_times(files):
     return [[int("".join(filter(str.isdigit, time))) for time in line.split()] for line in lines]
 
 
+def seen_by_staff():
+    """Returns the details of all that can be reached without opening box/holding."""
+    paths = [Path("."), Path("box"), *Path("box").iterdir(), *Path("box/released").rglob("*")]
+    stats = {path: path.lstat() for path in paths}
+    return {
+        path: (stat.st_ino, stat.st_size, stat.st_nlink, stat.st_mtime_ns, stat.st_ctime_ns)
+        for path, stat in stats.items()
+    }
+
+
 # Every comment has its own office, language and day, so the batch hides all three.
 run("setup", "box", f"--crowd={COUNT}", *[f"--office=O{n:02}=North" for n in range(COUNT)])
+before = seen_by_staff()
 for n in range(COUNT):
+    run("release", "box")
     options = [f"--office=O{n:02}", f"--language=l{n:02}", f"--date=2027-01-{n + 1:02}"]
     run("drop", "box", *options, text=str(n))
+
+# Neither the drops nor the releases that found no crowd have left a trace.
+assert seen_by_staff() == before
 
 waiting = sorted(Path("box/holding/waiting").iterdir())
 waiting_inodes = {file.stat().st_ino for file in waiting}
