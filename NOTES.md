@@ -9,6 +9,10 @@
   and among those the date first, then the office, then the language.
 - **Is a crowd counted in comments or in people?** In comments, as the spec says. Nothing identifies
   a writer, so someone who drops many comments can fill a crowd alone.
+- **What should a kiosk do if the holding folder has been opened to others?** The spec doesn't say.
+  It refuses to drop or release, so that someone finds out, and setup closes the folder. Until then
+  what was already waiting can be seen. A kiosk could close it and go on, but then nobody might
+  learn that it had been open.
 
 ## Rules that must always hold
 1. I'm never alone: in my batch, at least the chosen number of comments have exactly my labels.
@@ -24,6 +28,8 @@
 ## Other rules
 - The crowd size is at least 2, and is fixed when the box is made. A later setup may add offices or
   move them. A waiting comment keeps the district that its office had when it was dropped.
+- Every command fails if holding or holding/waiting belongs to another account, even when root runs
+  it. Setup fails on a disk that can't keep them private.
 - A drop is refused if its office isn't in the box, or if its text is blank or isn't UTF-8.
 - A comment's line endings become LF, and a byte-order mark and the space around it are dropped. The
   rest is delivered as it was typed, even control characters.

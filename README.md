@@ -29,8 +29,10 @@ The exit code is 0 for success, even if nothing could leave, 1 for a failure or 
 a bad command line, and 3 if another release outlasted `--wait`. Each command has `--help`.
 
 Keep the whole box on one local file system, and run every command under one account, which is the
-only one that can open box/holding. Let staff in through the group of box/released, as in
-`chgrp staff box/released`. Delivered batches may be moved or deleted at any time.
+only one that may open box/holding. If that folder or box/holding/waiting is open to any other
+account, drops and releases are refused until setup is run again, which closes them. Let staff in
+through the group of box/released, as in `chgrp staff box/released`. Delivered batches may be moved
+or deleted at any time.
 
 ## What it can't hide
 - A comment's own words, and the language that they're written in.

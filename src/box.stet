@@ -11,6 +11,7 @@ import error
 import file_details
 import io
 import json { Json }
+import unix { Process }
 import ./crowds { CrowdSize }
 import ./labels { Name }
 
@@ -28,10 +29,13 @@ fn settings_file(box: Path) -> Path { "{box}/holding/settings.json" }
 // Makes a box, or adds offices to one. The settings are saved last, so a box that has them is
 // whole.
 pub fn set_up(box: Path, wanted: Settings) {
+  claim if succeeds { check_private(box) returned _ }
+
   make_shared_folder(box, 0o755)
   make_shared_folder(released(box), 0o750)
-  io.make_private_folders(holding(box))
-  io.make_private_folders(waiting(box))
+  make_private_folder(holding(box))
+  make_private_folder(waiting(box))
+  check_private(box)  // Some disks ignore a change of mode.
   io.update(settings_file(box), contents => {
     var settings = if contents is some(saved) { decode_settings(box, saved) } else { wanted }
 
@@ -49,6 +53,50 @@ pub fn set_up(box: Path, wanted: Settings) {
 fn make_shared_folder(folder: Path, mode: Int) {
   file_details.make_folder(folder, mode) catch io.Error { reason: :exists, .. } {
     io.sync_parent(folder)
+  }
+}
+
+// A folder that's already there is closed to other accounts.
+fn make_private_folder(folder: Path) {
+  if file_details.metadata(folder, follow: true) is some(details)
+      and details.kind is :folder
+      and is_open(details.mode) {
+    file_details.chmod(folder, details.mode & ~others_bits)
+    io.sync(folder)
+    Log.line("crowds: closed {folder}, which was open to other accounts")
+  }
+
+  io.make_private_folders(folder)
+}
+
+// The permissions of the group and of everyone else. If an ACL lets anyone in, the group's show it.
+const others_bits = 0o077
+
+fn is_open(mode: Int) -> Bool { (mode & others_bits) != 0 }
+
+// Fails unless only this account can open the folders where comments wait. The inner one matters
+// too, since whoever is already in it doesn't need to pass the outer one again.
+pub fn check_private(box: Path) {
+  claim if succeeds {
+    was_seen_private(holding(box)) and was_seen_private(waiting(box))
+  }
+
+  check_folder(holding(box))
+  check_folder(waiting(box))
+}
+
+// The system has said that this account owns the folder, and that nobody else has any permission.
+pub spec fn was_seen_private(folder: Path) -> Bool {
+  any file_details.metadata(path, _) returned some(details) {
+    path == folder and details.mode.floor_mod(64) == 0 and Process.user returned details.user
+  }
+}
+
+fn check_folder(folder: Path) {
+  details = file_details.metadata(folder, follow: true) else fail io.error(folder, :missing)
+  if details.user != Process.user() { fail error.other("{folder} belongs to another account") }
+  if is_open(details.mode) {
+    fail error.other("{folder} is open to other accounts: run setup to close it")
   }
 }
 

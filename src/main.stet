@@ -72,6 +72,9 @@ fn drop(folder: Path, options: Drop) -> u8 {
 
   claim if succeeds and result == 0 { io.save_new returned _ }
 
+  // Nothing is left to wait where another account could look.
+  claim before io.save_new(_, _, _) { box.check_private(folder) returned _ }
+
   // The comment is filed under the kiosk's office and that office's district.
   claim before waiting.add(_, origin, _) {
     origin.office == options.office

@@ -238,6 +238,62 @@ test "staff see no trace of a drop that fails or dies" with scenarios {
   })
 }
 
+fn mode_of(path: Path) -> Int? {
+  main_host().run_function(() => file_details.metadata(path, follow: false)?.mode)
+}
+
+// Expects a drop and a release to be refused, and to change no file.
+fn expect_both_refused(message: Str) {
+  before = files_in("box")
+  expect run_command("drop box --office Elm --language en", input: "c") == refusal(message)
+  expect run_command("release box") == refusal(message)
+  expect files_in("box") == before
+}
+
+test "a box that others can open is refused until setup closes it" with scenarios {
+  with_box(() => {
+    for text in ["a", "b"] { drop_comment(text) }
+    folder = if each(true, false) { box.holding("box") } else { box.waiting("box") }
+    permission = each(0o040, 0o020, 0o010, 0o004, 0o002, 0o001)
+    main_host().run_function(() => file_details.chmod(folder, 0o700 | permission))
+    expect_both_refused("\"{folder}\" is open to other accounts: run setup to close it")
+    expect run_command(setup)
+      == CommandResult { stderr: "crowds: closed {folder}, which was open to other accounts\n" }
+    power_loss()
+    expect mode_of(folder) == 0o700
+    expect run_command("release box").exit_code == 0 and released() == [sharp("a"), sharp("b")]
+  })
+}
+
+test "a box that's opened while a comment is being typed doesn't get it" with scenarios {
+  with_box(() => {
+    kiosk = start_command("drop box --office Elm --language en", has_terminal: true)
+    wait(1m)
+    main_host().run_function(() => file_details.chmod("box/holding", 0o755))
+    kiosk.type_text("a\n")
+    kiosk.close_input()
+    expect kiosk.wait_for_exit(1m) == 1 and kiosk.terminal_output().contains("is open to other")
+    expect files_in("box/holding/waiting").is_empty()
+  })
+}
+
+test "a box whose private folder is another account's is refused, even by root" with scenarios {
+  with_box(() => {
+    for text in ["a", "b"] { drop_comment(text) }
+    folder = if each(true, false) { box.holding("box") } else { box.waiting("box") }
+    main_host().run_function(() => file_details.chown(folder, user: 1000, group: none))
+    expect_both_refused("\"{folder}\" belongs to another account")
+    expect run_command(setup).exit_code == 1
+  })
+}
+
+test "setup makes no box on a disk that can't keep a folder private" with scenarios {
+  on_new_machine(() => {
+    main_host().edit_disk(disk => disk.fixed_mode = 0o755)
+    expect run_command(setup).exit_code == 1 and read_file(settings_path) is none
+  })
+}
+
 test "a waiting comment keeps its district when its office moves" with scenarios {
   with_box(() => {
     drop_comment("a", office: "Oak")

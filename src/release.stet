@@ -32,7 +32,11 @@ pub fn run(folder: Path, wait: Duration) -> Outcome {
   claim before waiting.read_all(_) { io.lock returned _ and finish_claim returned _ }
   claim before finish_claim(_) { io.lock returned _ }
 
+  // A release doesn't begin in a box that another account could look into, or tamper with.
+  claim before io.lock(_, _, _) { box.check_private(folder) returned _ }
+
   crowd_size = box.read_settings(folder).crowd_size
+  box.check_private(folder)
   _turn = io.lock("{box.holding(folder)}/", wait) catch io.Error { reason: :busy, .. } {
     fail Busy {}
   }

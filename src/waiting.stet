@@ -31,6 +31,7 @@ pub fn add(folder: Path, origin: Origin, typed: [u8]) {
   }
 
   saved = Saved { origin, text: tidy(typed) }
+  box.check_private(folder)
   io.save_new(file_of(folder, new_id()), json.encode(saved))
 }
 

@@ -36,3 +36,15 @@ expect 'the texts' 'Kind staff. No chairs. Too cold.' "$(tail -qn 1 "$batch"/* |
 code=0
 flock box/holding "$PROGRAM" release box --wait 100ms 2> err || code=$?
 expect 'the exit code while the lock is held' 3 "$code"
+
+# A box that has been opened up is refused, until setup closes it.
+chmod -R go+rX box/holding
+code=0
+echo 'Too loud.' | "$PROGRAM" drop box --office Oak --language en 2> err || code=$?
+expect 'a drop into an open box' '1 1' "$code $(ls box/holding/waiting | wc -l)"
+code=0
+"$PROGRAM" release box 2>> err || code=$?
+expect 'a release from an open box' '1 2' "$code $(grep -c 'is open to other accounts' err)"
+"$PROGRAM" setup box --crowd 3 --office Oak=North 2> err
+expect 'the modes after setup' '700 700' "$(stat -c %a box/holding box/holding/waiting | xargs)"
+expect 'a release after setup' '1 comment waiting' "$("$PROGRAM" release box)"
