@@ -10,6 +10,7 @@ import ./box
 import ./crowds { CrowdSize }
 import ./labels { Language, Name, Origin }
 import ./release
+import ./turn
 import ./waiting
 
 // Whatever command writes a batch, it's made of crowds of the size that the box's settings give.
@@ -18,6 +19,9 @@ claim before batch.write(_, members) {
     crowds.nobody_stands_out(members, settings.crowd_size)
   }
 }
+
+// No other code changes a file, so the claims on these three cover every change.
+claim never uses files except [files.read, box.set_up, drop, release.run]
 
 // Collects comments from kiosks, and releases them only in crowds.
 type Command =
@@ -99,7 +103,7 @@ fn drop(folder: Path, options: Drop) -> u8 {
 }
 
 fn release_crowds(folder: Path, options: Release) -> u8 {
-  outcome = release.run(folder, options.wait) catch release.Busy {} {
+  outcome = release.run(folder, options.wait) catch turn.Busy {} {
     return io.report(3, "crowds: another release is still running")
   }
 

@@ -10,6 +10,7 @@ import unicode
 import ./box
 import ./crowds { Comment }
 import ./labels { Origin }
+import ./turn { Turn }
 
 data Saved { origin: Origin, text: Text }
 Saved is Json { is_saved = true }
@@ -52,11 +53,11 @@ pub data Found { comments: List<Comment>, problems: List<Text> }
 
 // A file that isn't a comment doesn't hold back the rest. But one that can't be read does, since it
 // may be a good comment, whose crowd would otherwise leave without it.
-pub fn read_all(folder: Path) -> Found {
+pub fn read_all(turn: Turn) -> Found {
   var found = Found { comments: [], problems: [] }
-  for name in io.list_names(box.waiting(folder)) {
+  for name in io.list_names(box.waiting(turn.folder)) {
     if file_trees.is_unfinished(name) { continue }
-    comment = read_comment(folder, name) catch error.Error(e) {
+    comment = read_comment(turn.folder, name) catch error.Error(e) {
       found.problems.push("{e}")
       continue
     }
@@ -85,10 +86,10 @@ fn is_comment_name(name: Str) -> Bool {
 }
 
 // The removals are on the disk when this returns. Comments that are already gone are no error.
-pub fn remove(folder: Path, ids: [Text]) {
-  for id in ids { io.remove(file_of(folder, id), durable: false) }
-  io.sync(box.waiting(folder))
+pub fn remove(turn: Turn, ids: [Text]) {
+  for id in ids { io.remove(file_of(turn.folder, id), durable: false) }
+  io.sync(box.waiting(turn.folder))
 }
 
 // Removes what killed drops have left. It spares the drops that are still running.
-pub fn remove_unfinished(folder: Path) { _ = file_changes.remove_temps(box.waiting(folder)) }
+pub fn remove_unfinished(turn: Turn) { _ = file_changes.remove_temps(box.waiting(turn.folder)) }
