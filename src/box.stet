@@ -24,6 +24,7 @@ pub fn waiting(box: Path) -> Path { "{box}/holding/waiting" }
 pub fn draft(box: Path) -> Path { "{box}/holding/draft" }
 pub fn claimed(box: Path) -> Path { "{box}/holding/claim" }
 pub fn released(box: Path) -> Path { "{box}/released" }
+pub fn delivered(box: Path, batch_name: Str) -> Path { "{released(box)}/{batch_name}" }
 fn settings_file(box: Path) -> Path { "{box}/holding/settings.json" }
 
 // Makes a box, or adds offices to one. The settings are saved last, so a box that has them is

@@ -56,20 +56,54 @@ fn use_turn(turn: Turn, crowd_size: CrowdSize) -> Outcome {
   Outcome { deliveries, still_waiting: plan.staying.size, problems: found.problems }
 }
 
+// The two parts of a draft or a claim.
+fn batch_in(folder: Path) -> Path { "{folder}/batch" }
+fn manifest_in(folder: Path) -> Path { "{folder}/manifest.json" }
+
+// These bytes are a manifest that lists each of the members, and nothing else.
+spec fn lists_exactly(contents: [u8], members: [Member]) -> Bool {
+  any manifest: Manifest {
+    json.spells(contents, manifest) and manifest.ids == members.map(member => member.comment.id)
+  }
+}
+
 fn make_claim(turn: Turn, members: [Member]) {
+  // A claim lists exactly the comments that are in its batch. One that was left out would be
+  // released again, and an extra one would be lost.
+  claim before batch.write(folder, written) {
+    folder == batch_in(box.draft(turn.folder)) and written == members and batch.write never called
+  }
+
+  claim before io.save(path, contents, _) {
+    path == manifest_in(box.draft(turn.folder)) and lists_exactly(contents, members)
+  }
+
   // A draft only becomes a claim once all of it has been written and synced.
   claim before io.sync_tree(_) { batch.write returned _ and io.save returned _ }
-  claim before io.rename_new(from, _, _) { io.sync_tree(from) returned _ }
+  claim before io.rename_new(from, to, _) {
+    from == box.draft(turn.folder)
+      and to == box.claimed(turn.folder)
+      and io.sync_tree(from) returned _
+  }
+
+  claim if succeeds { io.rename_new returned _ }
+  claim never uses files except [
+    file_details.make_folder,
+    batch.write,
+    io.save,
+    io.sync_tree,
+    io.rename_new,
+  ]
 
   draft = box.draft(turn.folder)
   file_details.make_folder(draft, 0o700, durable: false)
-  batch.write("{draft}/batch", members)
+  batch.write(batch_in(draft), members)
   manifest = Manifest {
     batch_name: "batch-{waiting.random_name()}",
     ids: members.map(member => member.comment.id),
   }
 
-  io.save("{draft}/manifest.json", json.encode(manifest), durable: false)
+  io.save(manifest_in(draft), json.encode(manifest), durable: false)
   io.sync_tree(draft)
   io.rename_new(draft, box.claimed(turn.folder))
 }
@@ -80,24 +114,53 @@ fn make_claim(turn: Turn, members: [Member]) {
 fn finish_claim(turn: Turn) -> Delivery? {
   // The originals go after their claim is durable, and before their batch leaves. So there's always
   // a copy of a comment, and none that could be released again.
-  claim before waiting.remove(_, _) { io.sync_parent returned _ }
-  claim before io.rename_new(_, _, _) {
-    any read_manifest(_) returned listed { waiting.remove(ids: listed.ids) returned _ }
+  claim before waiting.remove(_, ids) {
+    io.sync_parent(box.claimed(turn.folder)) returned _
+      and any read_manifest(path) returned listed {
+        path == manifest_in(box.claimed(turn.folder)) and ids == listed.ids
+      }
   }
 
-  // A claim isn't forgotten until its delivery is durable.
-  claim before io.remove_tree(_, _) { io.sync(box.released(turn.folder)) returned _ }
+  claim before io.rename_new(from, to, _) {
+    any read_manifest(_) returned listed {
+      waiting.remove(ids: listed.ids) returned _
+        and from == batch_in(box.claimed(turn.folder))
+        and to == box.delivered(turn.folder, listed.batch_name)
+    }
+  }
+
+  // A claim isn't forgotten while it still has its batch, or until its delivery is durable.
+  claim before io.remove_tree(path, _) {
+    path == box.claimed(turn.folder)
+      and (io.rename_new returned _ or io.exists(batch_in(path)) returned false)
+      and io.sync(box.released(turn.folder)) returned _
+      and after io.rename_new returned _ { io.sync(box.released(turn.folder)) returned _ }
+  }
+
+  // No claim is left when this returns.
+  claim if succeeds {
+    io.exists(box.claimed(turn.folder)) returned false or io.remove_tree returned _
+  }
+
+  claim never uses files except [
+    files.read,
+    io.sync,
+    io.sync_parent,
+    waiting.remove,
+    io.rename_new,
+    io.remove_tree,
+  ]
 
   claimed = box.claimed(turn.folder)
   if not io.exists(claimed) { return none }
 
   var delivery: Delivery? = none
-  if io.exists("{claimed}/batch") {
+  if io.exists(batch_in(claimed)) {
     io.sync_parent(claimed)
-    manifest = read_manifest("{claimed}/manifest.json")
+    manifest = read_manifest(manifest_in(claimed))
     waiting.remove(turn, manifest.ids)
-    outbox = box.released(turn.folder)
-    io.rename_new("{claimed}/batch", "{outbox}/{manifest.batch_name}") catch e {
+    io.rename_new(batch_in(claimed), box.delivered(turn.folder, manifest.batch_name)) catch e {
+      outbox = box.released(turn.folder)
       fail error.other("the next release will finish a delivery to {outbox} that failed: {e}")
     }
 
@@ -110,6 +173,15 @@ fn finish_claim(turn: Turn) -> Delivery? {
 }
 
 fn read_manifest(path: Path) -> Manifest {
+  // A manifest reads back as it was saved.
+  claim if succeeds {
+    any io.read(from, _) returned contents {
+      from == path and every saved: Manifest {
+        if json.spells(contents, saved) { result == saved }
+      }
+    }
+  }
+
   saved = io.read(path)
   json.decode_saved<Manifest>(saved) catch e { fail error.other("{path} is damaged: {e}") }
 }

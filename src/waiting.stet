@@ -87,6 +87,18 @@ fn is_comment_name(name: Str) -> Bool {
 
 // The removals are on the disk when this returns. Comments that are already gone are no error.
 pub fn remove(turn: Turn, ids: [Text]) {
+  // It removes these comments and no others, and syncs after the last of them.
+  claim before io.remove(path, _) {
+    any id in ids { path == file_of(turn.folder, id) }
+  }
+
+  claim before io.sync(_) {
+    every id in ids { io.remove(file_of(turn.folder, id)) returned _ }
+  }
+
+  claim if succeeds { io.sync(box.waiting(turn.folder)) returned _ }
+  claim never uses files except [io.remove, io.sync]
+
   for id in ids { io.remove(file_of(turn.folder, id), durable: false) }
   io.sync(box.waiting(turn.folder))
 }
