@@ -40,6 +40,11 @@ spec fn Plan.copies_of(self, comment: Comment) -> Int {
   @leaving.count(member => member.comment == comment) + @staying.count(other => other == comment)
 }
 
+// How many of the plan's comments have this id, whether they leave or stay.
+spec fn Plan.uses_of(self, id: Text) -> Int {
+  @leaving.count(member => member.comment.id == id) + @staying.count(other => other.id == id)
+}
+
 // Like `group_size`, for the comments that stay, or leave with a later blur than this one.
 spec fn Plan.passed_over(self, blur: Blur, shown: Labels) -> Int {
   group_size(@staying, blur, shown) + @leaving.count(
@@ -56,6 +61,9 @@ pub fn plan(waiting: [Comment], crowd_size: CrowdSize) -> Plan {
     result.copies_of(comment) == waiting.count(other => other == comment)
   }
 
+  // The same goes for ids. So a file isn't in the batch twice, or removed while its comment stays.
+  claim every id: Text { result.uses_of(id) == waiting.count(other => other.id == id) }
+
   // No crowd is kept waiting, and none is blurred when an earlier blur would have done.
   claim every blur: Blur, shown: Labels { result.passed_over(blur, shown) < crowd_size }
 
@@ -69,6 +77,7 @@ pub fn plan(waiting: [Comment], crowd_size: CrowdSize) -> Plan {
     planned.gather(blur, crowd_size)
   }
 
+  proof ids_follow_comments(planned, waiting)
   planned
 }
 
@@ -115,4 +124,16 @@ proof fn crowds_join(first: [Member], second: [Member], crowd_size: Int) {
   claim if nobody_stands_out(first, crowd_size) and nobody_stands_out(second, crowd_size) {
     nobody_stands_out(first + second, crowd_size)
   }
+}
+
+proof fn ids_follow_comments(planned: Plan, waiting: [Comment]) {
+  require every comment: Comment {
+    planned.copies_of(comment) == waiting.count(other => other == comment)
+  }
+
+  claim every id: Text {
+    planned.uses_of(id) == waiting.count(other => other.id == id)
+  }
+
+  prove is_permutation(planned.leaving.map(member => member.comment) + planned.staying, waiting)
 }

@@ -32,6 +32,15 @@ pub fn run(folder: Path, wait: Duration) -> Outcome {
   // A release doesn't begin in a box that another account could look into, or tamper with.
   claim before Turn.begin(locked, _) { locked == folder and box.check_private(folder) returned _ }
 
+  // It uses this box's crowd size, and doesn't succeed without having had its turn.
+  claim before use_turn(turn, crowd_size) {
+    turn.folder == folder and any box.read_settings(from) returned settings {
+      from == folder and crowd_size == settings.crowd_size
+    }
+  }
+
+  claim if succeeds { use_turn returned _ }
+
   crowd_size = box.read_settings(folder).crowd_size
   box.check_private(folder)
   use_turn(Turn.begin(folder, wait), crowd_size)
@@ -39,7 +48,38 @@ pub fn run(folder: Path, wait: Duration) -> Outcome {
 
 fn use_turn(turn: Turn, crowd_size: CrowdSize) -> Outcome {
   // Comments are only read after any earlier claim is finished.
-  claim before waiting.read_all(_) { finish_claim returned _ }
+  claim before waiting.read_all(_) { finish_claim returned _ and make_claim never called }
+
+  // The one new batch is what the plan chose from those comments.
+  claim before crowds.plan(comments, size) {
+    size == crowd_size and any waiting.read_all(_) returned found { comments == found.comments }
+  }
+
+  claim before make_claim(_, members) {
+    make_claim never called and any crowds.plan returned plan { members == plan.leaving }
+  }
+
+  // If the plan chose anyone, a release only succeeds by delivering them.
+  claim if succeeds {
+    any crowds.plan returned plan { plan.leaving.is_empty() or make_claim returned _ }
+  }
+
+  claim if succeeds {
+    after make_claim returned _ { finish_claim returned some(_) }
+  }
+
+  // All that it throws away by itself is a draft, and what killed drops have left.
+  claim before io.remove_tree(path, _) {
+    path == box.draft(turn.folder) or path == box.claimed(turn.folder)
+  }
+
+  claim never uses files except [
+    files.read,
+    finish_claim,
+    make_claim,
+    io.remove_tree,
+    waiting.remove_unfinished,
+  ]
 
   var deliveries = List<Delivery>()
   if finish_claim(turn) is some(inherited) { deliveries.push(inherited) }
@@ -136,6 +176,8 @@ fn finish_claim(turn: Turn) -> Delivery? {
       and io.sync(box.released(turn.folder)) returned _
       and after io.rename_new returned _ { io.sync(box.released(turn.folder)) returned _ }
   }
+
+  claim if succeeds { (result is not none) == (io.rename_new returned _) }
 
   // No claim is left when this returns.
   claim if succeeds {

@@ -18,7 +18,7 @@ Saved is Json { is_saved = true }
 const name_bytes = 16
 
 // A name that says nothing about what it names, and is too long ever to come up twice.
-pub fn random_name() -> Text { codec.hex(Random.bytes(name_bytes)) }
+pub fn random_name() -> Text uses Random { codec.hex(Random.bytes(name_bytes)) }
 
 // The file that the comment with this id waits in.
 pub fn file_of(folder: Path, id: Str) -> Path { "{box.waiting(folder)}/{id}" }
@@ -36,7 +36,11 @@ pub fn add(folder: Path, origin: Origin, typed: [u8]) {
   io.save_new(file_of(folder, new_id()), json.encode(saved))
 }
 
-fn new_id() -> Text { "{random_name()}.json" }
+fn new_id() -> Text {
+  claim is_comment_name(result)
+
+  "{random_name()}.json"
+}
 
 // Kiosks differ in their line endings and byte-order marks, which could give an office away.
 fn tidy(typed: [u8]) -> Text {
@@ -54,8 +58,27 @@ pub data Found { comments: List<Comment>, problems: List<Text> }
 // A file that isn't a comment doesn't hold back the rest. But one that can't be read does, since it
 // may be a good comment, whose crowd would otherwise leave without it.
 pub fn read_all(turn: Turn) -> Found {
+  // Each comment was read from the file that its id names.
+  claim if succeeds {
+    every comment in result.comments { read_comment(turn.folder, comment.id) returned comment }
+  }
+
+  // No file is read twice, and none is passed over unless it's unfinished or isn't a comment.
+  claim if succeeds {
+    any io.list_names(folder) returned names {
+      folder == box.waiting(turn.folder) and accounts_for(result.comments, names)
+    }
+  }
+
   var found = Found { comments: [], problems: [] }
-  for name in io.list_names(box.waiting(turn.folder)) {
+  names = io.list_names(box.waiting(turn.folder))
+  for done, name in names {
+    invariant every comment in found.comments {
+      read_comment(turn.folder, comment.id) returned comment
+    }
+
+    invariant accounts_for(found.comments, names[..done])
+
     if file_trees.is_unfinished(name) { continue }
     comment = read_comment(turn.folder, name) catch error.Error(e) {
       found.problems.push("{e}")
@@ -68,7 +91,36 @@ pub fn read_all(turn: Turn) -> Found {
   found
 }
 
+spec fn accounts_for(comments: [Comment], names: [Text]) -> Bool {
+  (every id: Text {
+    comments.count(comment => comment.id == id) <= names.count(name => name == id)
+  })
+    and every name in names {
+      comments.any(comment => comment.id == name)
+        or file_trees.is_unfinished(name)
+        or read_comment(name: name) failed error.Error(_)
+    }
+}
+
 fn read_comment(folder: Path, name: Str) -> Comment {
+  // A comment reads back as a drop saved it.
+  claim if succeeds {
+    result.id == name and any io.read(path, _) returned contents {
+      path == file_of(folder, name) and every saved: Saved {
+        if json.spells(contents, saved) {
+          result.origin == saved.origin and result.text == saved.text
+        }
+      }
+    }
+  }
+
+  // A file that a drop saved is never set aside as a stray or a damaged one.
+  claim if fails error.Error and is_comment_name(name) {
+    any io.read(_, _) returned contents {
+      every saved: Saved { not json.spells(contents, saved) }
+    }
+  }
+
   path = file_of(folder, name)
   if not is_comment_name(name) { fail error.other("{path} wasn't made by drop") }
   contents = io.read(path)
