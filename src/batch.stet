@@ -4,27 +4,71 @@ import file_details
 import io
 import system { FileTime }
 import ./crowds { Member }
+import ./labels { Labels }
 import ./waiting { random_name }
 
 // The start of 2000 in UTC. Unlike 1970, it survives a copy to a zip file or a FAT disk.
 const uniform_seconds = 946_684_800
 
+// A file's name, and the position of its member in the list that was given.
+data Slot { name: Text, index: Size }
+
 // Makes `folder`, with a file for each member. It syncs nothing.
 pub fn write(folder: Path, members: [Member]) {
-  file_details.make_folder(folder, 0o700, durable: false)
-
-  // The files are made in the order of their random names, which is the shuffle. So what can't be
+  // The files are made in the order of one shuffle, and no member is left out. So what can't be
   // set, such as an inode's number or its birth time, tells no more than the name does.
-  names = List.filled_by(members.size, _ => "{random_name()}.txt")
-  var order = List.filled_by(members.size, index => index)
-  order.sort_by(index => names[index][..])
-  for index in order { write_file("{folder}/{names[index]}", members[index]) }
+  claim before write_file(path, labels, text) {
+    last shuffle(members.size) returned slots
+      and slots.get(write_file.calls.size) is some(slot)
+      and path == file_in(folder, slot)
+      and members.get(slot.index) is some(member)
+      and labels == member.labels()
+      and text == member.comment.text
+  }
+
+  claim shuffle.calls.size <= 1
+  claim if succeeds {
+    write_file.calls.size == members.size and write_file never failed
+  }
+
+  claim never uses files except [file_details.make_folder, write_file, make_uniform]
+
+  file_details.make_folder(folder, 0o700, durable: false)
+  for slot in shuffle(members.size) {
+    member = members[slot.index]
+    write_file(file_in(folder, slot), member.labels(), member.comment.text)
+  }
+
   make_uniform(folder, 0o755)
 }
 
-fn write_file(path: Path, member: Member) {
+fn file_in(folder: Path, slot: Slot) -> Path { "{folder}/{slot.name}" }
+
+// Gives each member a random name, and puts them in the order of those names. It's only told how
+// many there are, and can't read a file or the clock, so neither can depend on a comment.
+fn shuffle(count: Size) -> List<Slot> uses Random {
+  claim result.size == count
+  claim every index in 0..count { result.count(slot => slot.index == index) == 1 }
+  claim every at in 1..result.size { result[at - 1].name <= result[at].name }
+
+  var slots = List.filled_by(count, index => Slot { name: "{random_name()}.txt", index })
+  slots.sort_by(slot => slot.name[..])
+  slots
+}
+
+// It isn't given the comment's origin or id, so it can't let them show.
+fn write_file(path: Path, labels: Labels, text: Str) {
+  claim before io.File.add(file, contents) {
+    file.name == path.display()
+      and contents == "{labels.heading()}\n{text}\n"
+      and io.File.add never called
+  }
+
+  claim if succeeds { io.File.add returned _ and make_uniform(path) returned _ }
+  claim never uses files except [io.create_new, io.File.add, io.File.close, make_uniform]
+
   file = io.create_new(path, replacing: none)
-  file.add("{member.labels().heading()}\n{member.comment.text}\n")
+  file.add("{labels.heading()}\n{text}\n")
   file.close()
   make_uniform(path, 0o644)
 }
