@@ -76,6 +76,8 @@ fn write_file(path: Path, labels: Labels, text: Str) {
 // The mode ignores the umask, which could show which kiosk made the batch, or lock staff out.
 // Who may read batches is decided by the folder that they're delivered to.
 fn make_uniform(path: Path, mode: Int) {
+  claim never uses files except [file_details.chmod, file_details.set_times]
+
   time = FileTime.from_seconds(uniform_seconds)
   file_details.chmod(path, mode)
   file_details.set_times(path, modified: time, accessed: time)

@@ -102,6 +102,15 @@ fn check_folder(folder: Path) {
 }
 
 pub fn read_settings(box: Path) -> Settings {
+  // The crowd size and the districts are the ones in the box's file.
+  claim if succeeds {
+    any io.read(path, _) returned contents {
+      path == settings_file(box) and every saved: Settings {
+        if json.spells(contents, saved) { result == saved }
+      }
+    }
+  }
+
   saved = io.read(settings_file(box)) catch io.Error { reason: :missing, .. } {
     fail error.other("{box} isn't a box: run setup first")
   }

@@ -372,6 +372,9 @@ test "a release that's killed at any point is finished by the next" with scenari
     if operation == most_operations { expect not was_killed }  // So no point was left out.
     power_cut = each("never", "before staff collect", "after staff collect")
     if power_cut == "before staff collect" { power_loss() }
+
+    // Staff see the box and its two folders, and perhaps a batch and its four files, but no draft.
+    expect seen_by_staff().count((path, _) => path.starts_with("box")) is 3 | 8
     early = collect_batches()
     if power_cut == "after staff collect" { power_loss() }
     expect early.size is 0 | 4

@@ -6,6 +6,7 @@
 // before anything else is planned. The second rename both delivers the batch and records that it
 // was delivered, so it doesn't matter what staff do with it afterward.
 import error
+import file_changes
 import file_details
 import io
 import json { Json }
@@ -68,23 +69,11 @@ fn use_turn(turn: Turn, crowd_size: CrowdSize) -> Outcome {
     after make_claim returned _ { finish_claim returned some(_) }
   }
 
-  // All that it throws away by itself is a draft, and what killed drops have left.
-  claim before io.remove_tree(path, _) {
-    path == box.draft(turn.folder) or path == box.claimed(turn.folder)
-  }
-
-  claim never uses files except [
-    files.read,
-    finish_claim,
-    make_claim,
-    io.remove_tree,
-    waiting.remove_unfinished,
-  ]
+  claim never uses files except [files.read, finish_claim, make_claim, discard_unfinished]
 
   var deliveries = List<Delivery>()
   if finish_claim(turn) is some(inherited) { deliveries.push(inherited) }
-  io.remove_tree(box.draft(turn.folder))
-  waiting.remove_unfinished(turn)
+  discard_unfinished(turn)
 
   found = waiting.read_all(turn)
   plan = crowds.plan(found.comments, crowd_size)
@@ -94,6 +83,17 @@ fn use_turn(turn: Turn, crowd_size: CrowdSize) -> Outcome {
   }
 
   Outcome { deliveries, still_waiting: plan.staying.size, problems: found.problems }
+}
+
+// Removes a dead releaser's draft, and what killed drops have left. It spares the drops that are
+// still running.
+fn discard_unfinished(turn: Turn) {
+  claim before io.remove_tree(path, _) { path == box.draft(turn.folder) }
+  claim before file_changes.remove_temps(path) { path == box.waiting(turn.folder) }
+  claim never uses files except [io.remove_tree, file_changes.remove_temps]
+
+  io.remove_tree(box.draft(turn.folder))
+  _ = file_changes.remove_temps(box.waiting(turn.folder))
 }
 
 // The two parts of a draft or a claim.

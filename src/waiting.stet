@@ -2,7 +2,6 @@
 // never held up by a release.
 import codec
 import error
-import file_changes
 import file_trees
 import io
 import json { Json }
@@ -154,6 +153,3 @@ pub fn remove(turn: Turn, ids: [Text]) {
   for id in ids { io.remove(file_of(turn.folder, id), durable: false) }
   io.sync(box.waiting(turn.folder))
 }
-
-// Removes what killed drops have left. It spares the drops that are still running.
-pub fn remove_unfinished(turn: Turn) { _ = file_changes.remove_temps(box.waiting(turn.folder)) }
