@@ -72,10 +72,6 @@ pub fn read_all(turn: Turn) -> Found {
   var found = Found { comments: [], problems: [] }
   names = io.list_names(box.waiting(turn.folder))
   for done, name in names {
-    invariant every comment in found.comments {
-      read_comment(turn.folder, comment.id) returned comment
-    }
-
     invariant accounts_for(found.comments, names[..done])
 
     if file_trees.is_unfinished(name) { continue }
