@@ -39,25 +39,59 @@ or deleted at any time.
 - When a batch arrived. A release right after each drop shows when one of its comments was written,
   so release on a schedule, such as weekly. That also gives sharper labels.
 - That a blurred comment had no sharper crowd, which staff can work out from the rules.
+- The disk's free space, which shows each drop to anyone who can run `df` on that machine.
+- What was waiting while box/holding was open to others. Closing it doesn't stop someone who still
+  has it open or is watching it.
 - Anything from root or the kiosks' account, or a running drop's options from anyone who can run
   `ps` on that machine.
 
 ## What's proved
+**Crowds and labels**
 - Among the comments that are chosen for a batch, every combination of labels is shared by at least
-  the number that was read from the box's settings.
-- Those labels are true of their comments.
+  the number in the box's settings.
+- A drop saves its comment with the office and language that it was given, any `--date`, and that
+  office's district. A release reads those back unchanged, and the labels that it chooses are true
+  of them.
 - The plan for a release puts each comment that was read either in the batch or back to wait, once
   and unchanged. No group that's large enough is left waiting, or passed over for a later blur.
-- A release makes its calls in a safe order. It takes the lock and finishes any earlier claim before
-  it reads comments, syncs a batch before it claims it, removes the originals before it delivers it,
-  and syncs the delivery before it ends the claim.
+
+**Each comment once**
+- A drop that exits with 0 has saved its comment, and none saves it twice.
+- A release reads each waiting file that's listed, once, and sets aside none that a drop saved. If
+  it succeeds, it has delivered all that its plan chose.
+- A batch has one file written for each of its comments. Its claim lists exactly those comments,
+  and finishing the claim removes the ones that it lists and no others.
+- A release takes the box's lock once, for itself alone, and holds it while it reads comments or
+  changes anything.
+- It finishes any earlier claim before it reads comments, and syncs a batch before it claims it. It
+  syncs the claim before it removes the originals, and the removals before it delivers the batch. It
+  only ends a claim once the batch has left it and the delivery is synced.
+
+**What staff can see**
+- All that's written to a released file is the heading for its labels, and the comment's words.
+- A batch's files are made in the order of their names. What chooses the names and the order is
+  only told how many comments there are, and can't read a file or the clock.
+- A drop writes nothing but one new file in box/holding/waiting.
+- A drop saves nothing, and a release changes nothing, until the system has said that box/holding
+  and box/holding/waiting belong to this account and are closed to all others. So that's checked on
+  every run, and nothing watches the folders in between.
+
+**Where the proofs stop.** Each is about the calls that one run makes. They trust the system and
+Stet's library to do what those calls say: that a lock keeps others out, a rename is atomic, a sync
+lasts, a listing names each file once, and clearing up after killed drops spares finished ones. They
+also take it that nothing else changes box/holding.
 
 ## What's only tested
-- That this order does release each comment once. The tests kill a release at every file operation,
-  simulate power cuts and disk errors, and race real processes while killing them.
-- Reading the waiting comments, and writing each one with its heading to a file of its own.
-- The shuffle, the names, the times and the permissions.
-- Setup, drop and the command line.
-- Size. The tests release 20,000 comments. By hand, 300,000 took 40 seconds and 300 MB.
+- That those steps add up to one release of each comment, across runs that race or die, and that
+  staff never see part of a batch. The tests kill a release at every file operation, simulate power
+  cuts and disk errors, and race real processes while killing them.
+- That a drop, or a release with nothing to deliver, changes no name, size or time of change that
+  staff can see.
+- That every order is as likely, that a released name owes nothing to a waiting one, and the files'
+  times and permissions.
+- The wording of a heading, the tidying of a comment's text, and today's date.
+- Where the box's folders are, and that a good drop or release is accepted.
+- Setup, including its closing of open folders, and the command line.
+- Size. The tests release 20,000 comments. By hand, 300,000 took under a minute and 300 MB.
 
 NOTES.md has the open questions and the smaller rules.

@@ -86,6 +86,7 @@ pub fn read_all(turn: Turn) -> Found {
   found
 }
 
+// Each name gave at most one comment, and one that gave none was unfinished or was set aside.
 spec fn accounts_for(comments: [Comment], names: [Text]) -> Bool {
   (every id: Text {
     comments.count(comment => comment.id == id) <= names.count(name => name == id)
