@@ -70,6 +70,8 @@ fn drop(folder: Path, options: Drop) -> u8 {
   // A drop changes nothing that staff can see: all that it writes is a new file in the waiting
   // folder. And it doesn't report success without that file.
   claim never uses files except [files.read, io.save_new]
+  claim never uses io.save_new except [waiting.add]
+  claim io.save_new.calls.size <= 1
   claim before io.save_new(path, _, _) {
     any waiting.new_id returned id { path == waiting.file_of(folder, id) }
   }
@@ -79,9 +81,10 @@ fn drop(folder: Path, options: Drop) -> u8 {
   // Nothing is left to wait where another account could look.
   claim before io.save_new(_, _, _) { box.check_private(folder) returned _ }
 
-  // The comment is filed under the kiosk's office and that office's district.
-  claim before waiting.add(_, origin, _) {
-    origin.office == options.office
+  // What was typed is filed under the kiosk's office and that office's district.
+  claim before waiting.add(_, origin, typed) {
+    io.read_stdin returned typed
+      and origin.office == options.office
       and origin.language == options.language.lower_ascii()
       and (options.date is none or options.date == origin.day)
       and any box.read_settings(from) returned settings {

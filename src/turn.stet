@@ -17,6 +17,9 @@ pub fn Turn.begin(folder: Path, wait: Duration) -> Turn {
     }
   }
 
+  claim io.lock.calls.size <= 1
+  claim never uses files except [io.lock]
+
   lock = io.lock(lock_path(folder), wait) catch io.Error { reason: :busy, .. } { fail Busy {} }
   Turn { folder, lock }
 }

@@ -26,8 +26,9 @@ pub fn file_of(folder: Path, id: Str) -> Path { "{box.waiting(folder)}/{id}" }
 pub fn add(folder: Path, origin: Origin, typed: [u8]) {
   // What's saved is this comment, and it's saved once.
   claim before io.save_new(_, contents, _) {
-    not io.save_new called
-      and any tidy(_) returned text { json.spells(contents, Saved { origin, text }) }
+    not io.save_new called and any tidy(raw) returned text {
+      raw == typed and json.spells(contents, Saved { origin, text })
+    }
   }
 
   saved = Saved { origin, text: tidy(typed) }
