@@ -287,6 +287,31 @@ test "a box whose private folder is another account's is refused, even by root" 
   })
 }
 
+test "staff who can write in the box can't swap in a smaller crowd size" with scenarios {
+  on_new_machine(() => {
+    expect run_command("setup box --crowd 5 --office Elm=North") == CommandResult {}
+    for text in ["a", "b"] { drop_comment(text) }
+    main_host().run_function(() => {
+      file_details.chmod("box", 0o775)
+      io.rename("box/holding", "box/aside")
+    })
+
+    // Their own folder stands in for the real one until some point in the release.
+    write_file(settings_path, `{"crowd_size":2,"districts":{}}`)
+    _ = sim.pause_at_file_operation(
+      each(1..=10),
+      1m,
+      () => run_command("release box"),
+      _ => main_host().run_function(() => {
+        io.remove_tree("box/holding")
+        io.rename("box/aside", "box/holding")
+      }),
+    )
+
+    expect released() == []
+  })
+}
+
 test "setup makes no box on a disk that can't keep a folder private" with scenarios {
   on_new_machine(() => {
     main_host().edit_disk(disk => disk.fixed_mode = 0o755)
