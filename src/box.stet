@@ -82,6 +82,9 @@ pub fn check_private(box: Path) {
     was_seen_private(holding(box)) and was_seen_private(waiting(box))
   }
 
+  // And no other account can put something else in their place.
+  claim if succeeds { was_seen_protected(box) }
+
   check_folder(holding(box))
   check_folder(waiting(box))
 }
@@ -90,6 +93,17 @@ pub fn check_private(box: Path) {
 pub spec fn was_seen_private(folder: Path) -> Bool {
   any file_details.metadata(path, _) returned some(details) {
     path == folder and details.mode.floor_mod(64) == 0 and Process.user returned details.user
+  }
+}
+
+// The system has said that this account or root owns the folder, and that neither its group nor
+// anyone else may write in it.
+spec fn was_seen_protected(folder: Path) -> Bool {
+  any file_details.metadata(path, _) returned some(details) {
+    path == folder
+      and details.mode.floor_mod(32) < 16
+      and details.mode.floor_mod(4) < 2
+      and (details.user == 0 or Process.user returned details.user)
   }
 }
 
