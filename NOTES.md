@@ -30,6 +30,8 @@
   move them. A waiting comment keeps the district that its office had when it was dropped.
 - Every command fails if holding or holding/waiting belongs to another account, even when root runs
   it. Setup fails on a disk that can't keep them private.
+- Every command fails if other accounts can write in the box's own folder, or if one other than root
+  owns it. Setup doesn't change that folder's mode, since it may have other uses.
 - A drop is refused if its office isn't in the box, or if its text is blank or isn't UTF-8.
 - A comment's line endings become LF, and a byte-order mark and the space around it are dropped. The
   rest is delivered as it was typed, even control characters.

@@ -34,6 +34,10 @@ account, drops and releases are refused until setup is run again, which closes t
 through the group of box/released, as in `chgrp staff box/released`. Delivered batches may be moved
 or deleted at any time.
 
+No other account but root may own the box or write in it, since it could swap in a smaller crowd
+size. Every command checks that. The same goes for the folders above the box, unless they're sticky
+like /tmp, and **those aren't checked**.
+
 ## What it can't hide
 - A comment's own words, and the language that they're written in.
 - When a batch arrived. A release right after each drop shows when one of its comments was written,
@@ -73,8 +77,9 @@ or deleted at any time.
   only told how many comments there are, and can't read a file or the clock.
 - A drop writes nothing but one new file in box/holding/waiting.
 - A drop saves nothing, and a release changes nothing, until the system has said that box/holding
-  and box/holding/waiting belong to this account and are closed to all others. So that's checked on
-  every run, and nothing watches the folders in between.
+  and box/holding/waiting belong to this account and are closed to all others, and that only this
+  account or root may write in the box. So that's checked on every run, and nothing watches the
+  folders in between.
 
 **Where the proofs stop.** Each is about the calls that one run makes. They trust the system and
 Stet's library to do what those calls say: that a lock keeps others out, a rename is atomic, a sync

@@ -72,11 +72,13 @@ fn make_private_folder(folder: Path) {
 
 // The permissions of the group and of everyone else. If an ACL lets anyone in, the group's show it.
 const others_bits = 0o077
+const others_write_bits = 0o022
+const root_user = 0
 
 fn is_open(mode: Int) -> Bool { (mode & others_bits) != 0 }
 
-// Fails unless only this account can open the folders where comments wait. The inner one matters
-// too, since whoever is already in it doesn't need to pass the outer one again.
+// Fails unless only this account can open or replace the folders where comments wait. The inner one
+// matters too, since whoever is already in it doesn't need to pass the outer one again.
 pub fn check_private(box: Path) {
   claim if succeeds {
     was_seen_private(holding(box)) and was_seen_private(waiting(box))
@@ -87,6 +89,7 @@ pub fn check_private(box: Path) {
 
   check_folder(holding(box))
   check_folder(waiting(box))
+  check_protected(box)
 }
 
 // The system has said that this account owns the folder, and that nobody else has any permission.
@@ -112,6 +115,18 @@ fn check_folder(folder: Path) {
   if details.user != Process.user() { fail error.other("{folder} belongs to another account") }
   if is_open(details.mode) {
     fail error.other("{folder} is open to other accounts: run setup to close it")
+  }
+}
+
+// Whoever may write in the box can rename `holding`, and put their own settings in its place.
+fn check_protected(box: Path) {
+  details = file_details.metadata(box, follow: true) else fail io.error(box, :missing)
+  if details.user != Process.user() and details.user != root_user {
+    fail error.other("{box} belongs to another account")
+  }
+
+  if (details.mode & others_write_bits) != 0 {
+    fail error.other("{box} can be changed by other accounts: run chmod go-w on it")
   }
 }
 

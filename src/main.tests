@@ -277,13 +277,27 @@ test "a box that's opened while a comment is being typed doesn't get it" with sc
   })
 }
 
-test "a box whose private folder is another account's is refused, even by root" with scenarios {
+test "another account's box or private folder is refused, even by root" with scenarios {
   with_box(() => {
     for text in ["a", "b"] { drop_comment(text) }
-    folder = if each(true, false) { box.holding("box") } else { box.waiting("box") }
+    folders: List<Path> = ["box", box.holding("box"), box.waiting("box")]
+    folder = folders[each(0..folders.size)]
     main_host().run_function(() => file_details.chown(folder, user: 1000, group: none))
     expect_both_refused("\"{folder}\" belongs to another account")
     expect run_command(setup).exit_code == 1
+  })
+}
+
+test "a box that others can write in is refused, and setup leaves its mode alone" with scenarios {
+  with_box(() => {
+    for text in ["a", "b"] { drop_comment(text) }
+    mode = each(0o775, 0o757, 0o1777)
+    main_host().run_function(() => file_details.chmod("box", mode))
+    message = `"box" can be changed by other accounts: run chmod go-w on it`
+    expect_both_refused(message)
+    expect run_command(setup) == refusal(message) and mode_of("box") == mode
+    main_host().run_function(() => file_details.chmod("box", each(0o755, 0o750, 0o711, 0o2755)))
+    expect run_command("release box").exit_code == 0 and released() == [sharp("a"), sharp("b")]
   })
 }
 
