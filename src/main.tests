@@ -516,3 +516,12 @@ test "a batch that can't be delivered is kept for the next release" with scenari
     expect recover() == ["a", "b", "c", "d"]
   })
 }
+
+test "a release that runs out of room doesn't keep the kiosks from dropping" with scenarios {
+  with_box(() => {
+    for text in ["a", "b"] { drop_comment(text.repeat(5000)) }
+    main_host().edit_disk(disk => disk.free_bytes = 8000)
+    expect run_command("release box").exit_code == 1
+    drop_comment("c")
+  })
+}
