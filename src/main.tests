@@ -525,3 +525,21 @@ test "a release that runs out of room doesn't keep the kiosks from dropping" wit
     drop_comment("c")
   })
 }
+
+const ample_bytes = 600
+
+test "however little room there is, a command works or leaves the box as it was" with scenarios {
+  with_box(() => {
+    drop_two_crowds()
+    command =
+      each("release box", "drop box --office Elm --language en", "{setup} --office Bay=West")
+    free_bytes = 10 * each(0..=ample_bytes / 10)
+    before = files_in("box")
+    main_host().edit_disk(disk => disk.free_bytes = free_bytes)
+    if run_command(command, input: "e").exit_code != 0 {
+      expect free_bytes < ample_bytes  // So no point at which it could run out was left out.
+      expect files_in("box") == before
+      expect main_host().edit_disk(disk => disk.free_bytes) == free_bytes
+    }
+  })
+}

@@ -69,6 +69,9 @@ fn use_turn(turn: Turn, crowd_size: CrowdSize) -> Outcome {
     after make_claim returned _ { finish_claim returned some(_) }
   }
 
+  // A draft that fails isn't left to take up the room that drops need.
+  claim after make_claim failed _ { discard_unfinished called }
+
   claim never uses files except [files.read, finish_claim, make_claim, discard_unfinished]
 
   var deliveries = List<Delivery>()
