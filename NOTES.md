@@ -43,6 +43,8 @@
 - A group that's large enough leaves whole. None of it is held back or blurred to make company for
   others, and comments that have left don't count toward a later crowd.
 - A release makes at most one new batch, with all of its crowds shuffled together.
+- A release needs room for a second copy of its comments. Without that it fails, and gives back the
+  room that it took, so drops can go on.
 - A file in holding/waiting that's damaged, or wasn't made by a drop, is reported and left there, and
   the release goes on. One that can't be read stops the release, so that its crowd doesn't leave
   without it.

@@ -81,15 +81,18 @@ fn use_turn(turn: Turn, crowd_size: CrowdSize) -> Outcome {
   found = waiting.read_all(turn)
   plan = crowds.plan(found.comments, crowd_size)
   if not plan.leaving.is_empty() {
-    make_claim(turn, plan.leaving)
+    make_claim(turn, plan.leaving) catch e {
+      discard_unfinished(turn) catch _ {}  // The next release tries again, and `e` says more.
+      fail e
+    }
+
     deliveries.push(finish_claim(turn) else fail error.other("the claim has disappeared"))
   }
 
   Outcome { deliveries, still_waiting: plan.staying.size, problems: found.problems }
 }
 
-// Removes a dead releaser's draft, and what killed drops have left. It spares the drops that are
-// still running.
+// Removes any draft, and what killed drops have left. It spares the drops that are still running.
 fn discard_unfinished(turn: Turn) {
   claim before io.remove_tree(path, _) { path == box.draft(turn.folder) }
   claim before file_changes.remove_temps(path) { path == box.waiting(turn.folder) }
