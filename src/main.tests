@@ -100,6 +100,15 @@ test "a dropped comment is kept with its district, through a power loss" with sc
   })
 }
 
+test "a kiosk's byte-order marks and line endings don't reach staff" with scenarios {
+  with_box(() => {
+    drop_comment("one\ntwo")
+    drop_comment(each(" \u{feff}one\ntwo", "\u{feff}one\r\n\u{feff}two", "one\u{2028}two"))
+    expect run_command("release box").exit_code == 0
+    expect released() == [sharp("one\ntwo"), sharp("one\ntwo")]
+  })
+}
+
 test "a drop that's refused keeps nothing" with scenarios {
   with_box(() => {
     command = "drop box --office Elm --language en"
