@@ -33,8 +33,8 @@
 - Every command fails if other accounts can write in the box's own folder, or if one other than root
   owns it. Setup doesn't change that folder's mode, since it may have other uses.
 - A drop is refused if its office isn't in the box, or if its text is blank or isn't UTF-8.
-- A comment's line endings become LF, and a byte-order mark and the space around it are dropped. The
-  rest is delivered as it was typed, even control characters.
+- A comment's line endings (CR, CR LF, U+0085, U+2028 and U+2029) become LF. Byte-order marks are
+  dropped wherever they are, and so is space at either end. The rest is delivered as it was typed.
 - A language is ASCII letters, digits and hyphens, and its case is ignored. An office's name has to
   match exactly.
 - A comment is dated by the kiosk's time zone, unless `--date` gives a day, which may be any.

@@ -42,10 +42,17 @@ fn new_id() -> Text {
   "{random_name()}.json"
 }
 
+const byte_order_mark = "\u{feff}"
+
+// CR LF is first, so that it counts as one.
+const other_line_endings: List<Text> = ["\r\n", "\r", "\u{85}", "\u{2028}", "\u{2029}"]
+
 // Kiosks differ in their line endings and byte-order marks, which could give an office away.
 fn tidy(typed: [u8]) -> Text {
   raw = typed.utf8() else fail error.other("the comment isn't UTF-8")
-  text = unicode.trim(raw.lines().join("\n").replace("\r", "\n"))
+  var plain = raw.replace(byte_order_mark, "")
+  for ending in other_line_endings { plain = plain.replace(ending, "\n") }
+  text = unicode.trim(plain)
   if text.is_empty() { fail error.other("the comment is empty") }
   text
 }
