@@ -113,6 +113,7 @@ test "a drop that's refused keeps nothing" with scenarios {
   with_box(() => {
     command = "drop box --office Elm --language en"
     expect run_command(command, input: " \n") == refusal("the comment is empty")
+    expect run_command(command, input: "\u{200b}\n") == refusal("the comment is empty")
     expect run_command(command, input: [0xff]) == refusal("the comment isn't UTF-8")
     expect run_command("drop box --office Ash --language en", input: "hi")
       == refusal("this box has no office Ash")
