@@ -53,7 +53,7 @@ fn tidy(typed: [u8]) -> Text {
   var plain = raw.replace(byte_order_mark, "")
   for ending in other_line_endings { plain = plain.replace(ending, "\n") }
   text = unicode.trim(plain)
-  if text.is_empty() { fail error.other("the comment is empty") }
+  if text.is_blank() { fail error.other("the comment is empty") }
   text
 }
 
