@@ -65,6 +65,8 @@ test "setup refuses bad options, and makes nothing" with scenarios {
       ("--crowd 1 --office Elm=North", "at least 2"),
       ("--crowd 2", "--office"),
       ("--crowd 2 --office Elm=", "one line of text"),
+      ("--crowd 2 --office Elm=North --office Oak=North\u{a0}", "no space at either end"),
+      ("--crowd 2 --office \u{3000}Elm=North", "no space at either end"),
       ("--crowd 2 --office Elm=North --office Elm=South", "Elm is in two districts"),
     )
     result = run_command("setup box {options}")
