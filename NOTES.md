@@ -35,8 +35,9 @@
 - A drop is refused if its office isn't in the box, or if its text is blank or isn't UTF-8.
 - A comment's line endings (CR, CR LF, U+0085, U+2028 and U+2029) become LF. Byte-order marks are
   dropped wherever they are, and so is space at either end. The rest is delivered as it was typed.
-- A language is ASCII letters, digits and hyphens, and its case is ignored. An office's name has to
-  match exactly.
+- A language is ASCII letters, digits and hyphens, and its case is ignored. The names of offices and
+  districts have to match exactly, so North and north are two districts. Setup refuses a name with
+  any kind of space at either end.
 - A comment is dated by the kiosk's time zone, unless `--date` gives a day, which may be any.
 - A drop that exits with 0 has been kept. One that fails or is killed may have been, so trying again
   can add a second comment. Two drops with the same words are two comments.

@@ -4,6 +4,7 @@ import error
 import io
 import system
 import time { Date }
+import unicode
 import zone
 import ./batch
 import ./box
@@ -57,6 +58,11 @@ Drop is cli.Cli {
 fn set_up(folder: Path, options: Setup) -> u8 {
   districts = Map.of_pairs(options.offices)
   for (office, district) in options.offices {
+    // Name only rules out ASCII spaces, so that every name that's been saved can still be read.
+    if office != unicode.trim(office) or district != unicode.trim(district) {
+      return cli.report(cli.invalid("crowds", "--office needs names with no space at either end"))
+    }
+
     if districts[office] != district {
       return cli.report(cli.invalid("crowds", "the office {office} is in two districts"))
     }
