@@ -75,6 +75,13 @@ test "setup refuses bad options, and makes nothing" with scenarios {
   })
 }
 
+test "setup fails if a file is where staff's folder should be" with scenarios {
+  on_new_machine(() => {
+    write_file("box/released", "")
+    expect run_command(setup).exit_code == 1 and read_file(settings_path) is none
+  })
+}
+
 test "setup doesn't replace damaged settings" with scenarios {
   with_box(() => {
     write_file(settings_path, `{"crowd_size":1,"districts":{}}`)
