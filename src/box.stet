@@ -53,7 +53,7 @@ pub fn set_up(box: Path, wanted: Settings) {
 // A folder that's already there keeps the permissions that its owner gave it.
 fn make_shared_folder(folder: Path, mode: Int) {
   file_details.make_folder(folder, mode) catch io.Error { reason: :exists, .. } {
-    io.sync_parent(folder)
+    io.make_folders(folder)  // This fails unless it's a folder, and syncs its name.
   }
 }
 
