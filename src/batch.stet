@@ -31,7 +31,10 @@ pub fn write(folder: Path, members: [Member]) {
     write_file.calls.size == members.size and write_file never failed
   }
 
-  claim never uses files except [file_details.make_folder, write_file, make_uniform]
+  // Only the folder is touched apart from that, so the files' times of change follow the names too.
+  claim before file_details.make_folder(made, _, _) { made == folder }
+  claim before finish_folder(finished) { finished == folder }
+  claim never uses files except [file_details.make_folder, write_file, finish_folder]
 
   file_details.make_folder(folder, 0o700, durable: false)
   for slot in shuffle(members.size) {
@@ -39,8 +42,10 @@ pub fn write(folder: Path, members: [Member]) {
     write_file(file_in(folder, slot), member.labels(), member.comment.text)
   }
 
-  make_uniform(folder, 0o755)
+  finish_folder(folder)
 }
+
+fn finish_folder(folder: Path) { make_uniform(folder, 0o755) }
 
 fn file_in(folder: Path, slot: Slot) -> Path { "{folder}/{slot.name}" }
 
@@ -65,6 +70,7 @@ fn write_file(path: Path, labels: Labels, text: Str) {
   }
 
   claim if succeeds { io.File.add returned _ and make_uniform(path) returned _ }
+  claim before make_uniform(changed, _) { changed == path }
   claim never uses files except [io.create_new, io.File.add, io.File.close, make_uniform]
 
   file = io.create_new(path, replacing: none)

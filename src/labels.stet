@@ -48,6 +48,13 @@ claim every sharp: Blur, broad: Blur {
   }
 }
 
+// No way of hiding the three labels is left out, so a crowd can't be missed for want of a row.
+claim every day: Bool, office: Bool, language: Bool {
+  any blur: Blur {
+    blur.hides_day == day and blur.hides_office == office and blur.hides_language == language
+  }
+}
+
 pub spec fn Labels.are_true_of(self, origin: Origin) -> Bool {
   is_right_place = match @place {
     :office(name) => name == origin.office

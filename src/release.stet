@@ -106,11 +106,12 @@ fn discard_unfinished(turn: Turn) {
 fn batch_in(folder: Path) -> Path { "{folder}/batch" }
 fn manifest_in(folder: Path) -> Path { "{folder}/manifest.json" }
 
-// These bytes are a manifest that lists each of the members, and nothing else.
-spec fn lists_exactly(contents: [u8], members: [Member]) -> Bool {
-  any manifest: Manifest {
-    json.spells(contents, manifest) and manifest.ids == members.map(member => member.comment.id)
-  }
+// It's told nothing, and can't read a file or the clock, so the name can't depend on a comment.
+fn new_batch_name() -> Text uses Random { "batch-{waiting.random_name()}" }
+
+// These bytes are a manifest for a batch of this name that lists each member, and nothing else.
+spec fn lists_exactly(contents: [u8], batch_name: Text, members: [Member]) -> Bool {
+  json.spells(contents, Manifest { batch_name, ids: members.map(member => member.comment.id) })
 }
 
 fn make_claim(turn: Turn, members: [Member]) {
@@ -121,11 +122,15 @@ fn make_claim(turn: Turn, members: [Member]) {
   }
 
   claim before io.save(path, contents, _) {
-    path == manifest_in(box.draft(turn.folder)) and lists_exactly(contents, members)
+    path == manifest_in(box.draft(turn.folder))
+      and any new_batch_name returned name { lists_exactly(contents, name, members) }
   }
+
+  claim new_batch_name.calls.size <= 1
 
   // A draft only becomes a claim once all of it has been written and synced.
   claim before io.sync_tree(_) { batch.write returned _ and io.save returned _ }
+  claim io.save.calls.size <= 1
   claim before io.rename_new(from, to, _) {
     from == box.draft(turn.folder)
       and to == box.claimed(turn.folder)
@@ -145,7 +150,7 @@ fn make_claim(turn: Turn, members: [Member]) {
   file_details.make_folder(draft, 0o700, durable: false)
   batch.write(batch_in(draft), members)
   manifest = Manifest {
-    batch_name: "batch-{waiting.random_name()}",
+    batch_name: new_batch_name(),
     ids: members.map(member => member.comment.id),
   }
 

@@ -38,6 +38,7 @@ pub fn add(folder: Path, origin: Origin, typed: [u8]) {
 
 fn new_id() -> Text {
   claim is_comment_name(result)
+  claim not file_trees.is_unfinished(result)
 
   "{random_name()}.json"
 }
