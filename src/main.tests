@@ -440,6 +440,17 @@ test "a release that's killed at any point is finished by the next" with scenari
   })
 }
 
+test "a batch that a power cut takes back comes again with the same names" with scenarios {
+  with_box(() => {
+    drop_two_crowds()
+    _ = kill_release_at(each(1..=most_operations))
+    copied = files_in("box/released")
+    power_loss()
+    expect run_command("release box").exit_code == 0
+    expect copied.is_empty() or files_in("box/released") == copied
+  })
+}
+
 type Operation = Int where 1 <= it <= most_operations
 
 test "whatever fails while a killed release is finished, nothing is repeated" (operation: Operation)
