@@ -59,6 +59,14 @@ test "a second setup adds and moves offices, but can't change the crowd size" wi
   })
 }
 
+test "the box may be the working folder" with scenarios {
+  on_new_machine(() => {
+    expect run_command("setup . --crowd 2 --office Elm=North") == CommandResult {}
+    expect run_command("drop . --office Elm --language en", input: "a") == CommandResult {}
+    expect run_command("release .") == CommandResult { stdout: "1 comment waiting\n" }
+  })
+}
+
 test "setup refuses bad options, and makes nothing" with scenarios {
   on_new_machine(() => {
     (options, message) = each(
