@@ -52,9 +52,12 @@ pub fn set_up(box: Path, wanted: Settings) {
 
 // A folder that's already there keeps the permissions that its owner gave it.
 fn make_shared_folder(folder: Path, mode: Int) {
-  file_details.make_folder(folder, mode) catch io.Error { reason: :exists, .. } {
-    io.make_folders(folder)  // This fails unless it's a folder, and syncs its name.
+  if not io.exists(folder) {
+    // Another setup may get there first.
+    file_details.make_folder(folder, mode) catch io.Error { reason: :exists, .. } {}
   }
+
+  io.make_folders(folder)  // This fails unless it's a folder, and syncs its name.
 }
 
 // A folder that's already there is closed to other accounts.
