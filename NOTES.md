@@ -1,6 +1,11 @@
 # Notes
 
 ## Open questions
+- **May common comments be blurred to make company for rare ones?** The spec doesn't say. A group
+  that's large enough leaves whole. So with a crowd size of 5, a day's 100 English comments leave,
+  and its 4 Somali ones wait, for good if their district's month brings no other spare comment.
+  Withholding the language of one English comment would free them, but staff could then guess that
+  most of that group are in a rare language.
 - **How far may a label be blurred?** The spec names district and month, so those are the widest,
   and a language is either shown or withheld. So if a district's month ends with too few comments
   waiting, they wait for good. Wider labels (a year, all districts) would free them, but then any
@@ -8,7 +13,21 @@
 - **Which label is given up first?** The spec doesn't say. A release blurs as few labels as it can,
   and among those the date first, then the office, then the language.
 - **Is a crowd counted in comments or in people?** In comments, as the spec says. Nothing identifies
-  a writer, so someone who drops many comments can fill a crowd alone.
+  a writer, so someone who drops many comments can fill a crowd alone. Staff who can use a kiosk can
+  do that to bring out a lone comment with its exact labels. Stopping it would need a way to tell
+  writers apart, such as a ticket for each visit.
+- **May staff log in to the kiosks' machine?** It's built as if they can't watch it. If they can,
+  `ps` shows them each drop's office, language and time, and `df` its time. The options could come
+  from the environment instead, but only keeping staff off the machine hides the time.
+- **Should a comment's characters be cleaned up further?** They're delivered as typed. So a writer
+  can send control codes to the terminal of someone who uses `cat`, and a kiosk that writes é as two
+  characters, or adds a NUL, marks its comments. Escaping control characters and converting to NFC
+  would stop those, but staff would no longer get exactly what was typed.
+- **Is it all right to deliver a batch again after a power cut?** A cut after a batch appears, but
+  before the disk has saved that, takes it back. It then comes again with the same names and
+  contents, so anyone who has already copied it can tell. The other choice is to risk losing it.
+- **What if holding/settings.json is lost?** Setup then accepts any crowd size, even a smaller one
+  than the waiting comments were promised. Saving the size with each comment would prevent that.
 - **What should a kiosk do if the holding folder has been opened to others?** The spec doesn't say.
   It refuses to drop or release, so that someone finds out, and setup closes the folder. Until then
   what was already waiting can be seen. A kiosk could close it and go on, but then nobody might
@@ -17,7 +36,7 @@
 ## Rules that must always hold
 1. I'm never alone: in my batch, at least the chosen number of comments have exactly my labels.
 2. My comment reaches staff once. It's never lost and never repeated, even when releasers race, die
-   or lose power.
+   or lose power. (But see the question on power cuts.)
 3. If my group is too small, my comment keeps waiting, however old it is. If it's large enough, the
    next release takes it.
 4. My labels are true, and are blurred only if sharper ones would have left me without a crowd.
@@ -32,7 +51,8 @@
   it. Setup fails on a disk that can't keep them private.
 - Every command fails if other accounts can write in the box's own folder, or if one other than root
   owns it. Setup doesn't change that folder's mode, since it may have other uses.
-- A drop is refused if its office isn't in the box, or if its text is blank or isn't UTF-8.
+- A drop is refused if its office isn't in the box, or if its text isn't UTF-8 or has only spaces,
+  including zero-width ones. Its length has no limit, and a release holds all the texts in memory.
 - A comment's line endings (CR, CR LF, U+0085, U+2028 and U+2029) become LF. Byte-order marks are
   dropped wherever they are, and so is space at either end. The rest is delivered as it was typed.
 - A language is ASCII letters, digits and hyphens, and its case is ignored. The names of offices and
@@ -49,5 +69,3 @@
 - A file in holding/waiting that's damaged, or wasn't made by a drop, is reported and left there, and
   the release goes on. One that can't be read stops the release, so that its crowd doesn't leave
   without it.
-- A power cut in the instant after a batch appears can take it back. It's then delivered again under
-  the same name, so anyone who has already copied it can tell.

@@ -14,7 +14,7 @@ Build it with `stet release -o out/crowds`, and put out/crowds on your PATH. The
     crowds release box    # 2 comments waiting
     echo 'Nobody could translate.' | crowds drop box --office Oak --language so
     crowds release box    # released 3 comments in batch-…
-    cat box/released/*/*
+    less box/released/*/*    # not cat, since a comment may have terminal control codes
 
 Each comment is a text file with a random name, dated 1 January 2000:
 
@@ -25,21 +25,24 @@ Each comment is a text file with a random name, dated 1 January 2000:
     Nobody could translate.
 
 Any number of drops and releases may run at once. If a release dies, the next one finishes its work.
-The exit code is 0 for success, even if nothing could leave, 1 for a failure or a skipped file, 2 for
-a bad command line, and 3 if another release outlasted `--wait`. Each command has `--help`.
+The exit code is 0 for success, even if nothing could leave, 1 for a failure or a skipped file, 2
+for a bad command line, and 3 if another release outlasted `--wait`. It's 101 or 141 if a release
+did its work but couldn't print its report. Each command has `--help`.
 
 Keep the whole box on one local file system, and run every command under one account, which is the
 only one that may open box/holding. If that folder or box/holding/waiting is open to any other
 account, drops and releases are refused until setup is run again, which closes them. Let staff in
-through the group of box/released, as in `chgrp staff box/released`. Delivered batches may be moved
-or deleted at any time.
+through the group of box/released, as in `chgrp staff box/released`. Setup follows the umask, so
+after a strict one, add `chmod a+x box` and `chmod g+rx box/released`. Staff can then read batches,
+and the kiosks' account may move or delete them at any time.
 
 No other account but root may own the box or write in it, since it could swap in a smaller crowd
 size. Every command checks that. The same goes for the folders above the box, unless they're sticky
 like /tmp, and **those aren't checked**.
 
 ## What it can't hide
-- A comment's own words, and the language that they're written in.
+- A comment's own words, how their characters are encoded, and the language that they're written in.
+- A comment whose whole crowd was dropped by someone who's looking for it.
 - When a batch arrived. A release right after each drop shows when one of its comments was written,
   so release on a schedule, such as weekly. That also gives sharper labels.
 - That a blurred comment had no sharper crowd, which staff can work out from the rules.
@@ -74,7 +77,8 @@ like /tmp, and **those aren't checked**.
 **What staff can see**
 - All that's written to a released file is the heading for its labels, and the comment's words.
 - A batch's files are made in the order of their names. What chooses the names and the order is
-  only told how many comments there are, and can't read a file or the clock.
+  only told how many comments there are, and can't read a file or the clock. What names the batch
+  itself is told nothing, and can't read them either.
 - A drop writes nothing but one new file in box/holding/waiting.
 - A drop saves nothing, and a release changes nothing, until the system has said that box/holding
   and box/holding/waiting belong to this account and are closed to all others, and that only this
@@ -94,6 +98,7 @@ also take it that nothing else changes box/holding.
   staff can see.
 - That every order is as likely, that a released name owes nothing to a waiting one, and the files'
   times and permissions.
+- That a command that runs out of room gives back what it took.
 - The wording of a heading, the tidying of a comment's text, and today's date.
 - Where the box's folders are, and that a good drop or release is accepted.
 - Setup, including its closing of open folders, and the command line.
