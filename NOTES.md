@@ -1,42 +1,17 @@
 # Notes
 
 ## Open questions
-- **May common comments be blurred to make company for rare ones?** The spec doesn't say. A group
-  that's large enough leaves whole. So with a crowd size of 5, a day's 100 English comments leave,
-  and its 4 Somali ones wait, for good if their district's month brings no other spare comment.
-  Withholding the language of one English comment would free them, but staff could then guess that
-  most of that group are in a rare language.
-- **How far may a label be blurred?** The spec names district and month, so those are the widest,
-  and a language is either shown or withheld. So if a district's month ends with too few comments
-  waiting, they wait for good. Wider labels (a year, all districts) would free them, but then any
-  handful of comments could leave at once, with labels that say almost nothing.
-- **Which label is given up first?** The spec doesn't say. A release blurs as few labels as it can,
-  and among those the date first, then the office, then the language.
-- **Is a crowd counted in comments or in people?** In comments, as the spec says. Nothing identifies
-  a writer, so someone who drops many comments can fill a crowd alone. Staff who can use a kiosk can
-  do that to bring out a lone comment with its exact labels. Stopping it would need a way to tell
-  writers apart, such as a ticket for each visit.
-- **May staff log in to the kiosks' machine?** It's built as if they can't watch it. If they can,
-  `ps` shows them each drop's office, language and time, and `df` its time. The options could come
-  from the environment instead, but only keeping staff off the machine hides the time.
 - **Should a comment's characters be cleaned up further?** They're delivered as typed. So a writer
   can send control codes to the terminal of someone who uses `cat`, and a kiosk that writes é as two
   characters, or adds a NUL, marks its comments. Escaping control characters and converting to NFC
   would stop those, but staff would no longer get exactly what was typed.
-- **Is it all right to deliver a batch again after a power cut?** A cut after a batch appears, but
-  before the disk has saved that, takes it back. It then comes again with the same names and
-  contents, so anyone who has already copied it can tell. The other choice is to risk losing it.
 - **What if holding/settings.json is lost?** Setup then accepts any crowd size, even a smaller one
   than the waiting comments were promised. Saving the size with each comment would prevent that.
-- **What should a kiosk do if the holding folder has been opened to others?** The spec doesn't say.
-  It refuses to drop or release, so that someone finds out, and setup closes the folder. Until then
-  what was already waiting can be seen. A kiosk could close it and go on, but then nobody might
-  learn that it had been open.
 
 ## Rules that must always hold
 1. I'm never alone: in my batch, at least the chosen number of comments have exactly my labels.
 2. My comment reaches staff once. It's never lost and never repeated, even when releasers race, die
-   or lose power. (But see the question on power cuts.)
+   or lose power. (The one exception is a batch that a power cut takes back, below.)
 3. If my group is too small, my comment keeps waiting, however old it is. If it's large enough, the
    next release takes it.
 4. My labels are true, and are blurred only if sharper ones would have left me without a crowd.
@@ -47,10 +22,20 @@
 ## Other rules
 - The crowd size is at least 2, and is fixed when the box is made. A later setup may add offices or
   move them. A waiting comment keeps the district that its office had when it was dropped.
+- A crowd counts comments and not people, so someone who drops many comments can fill one alone.
+- District and month are the widest labels, and a language is either shown or withheld. So if a
+  district's month ends with too few comments waiting, they wait for good.
+- A release blurs as few labels as it can, and among those the date first, then the office, then the
+  language.
+- Staff have no login on the kiosks' machine, where `ps` and `df` would show them each drop.
+- If holding or holding/waiting is open to others, drops and releases are refused until setup closes
+  it. They don't close it themselves, so that someone finds out.
 - Every command fails if holding or holding/waiting belongs to another account, even when root runs
   it. Setup fails on a disk that can't keep them private.
 - Every command fails if other accounts can write in the box's own folder, or if one other than root
-  owns it. Setup doesn't change that folder's mode, since it may have other uses.
+  owns it. Setup doesn't change that folder's mode, since it may have other uses. The folders above
+  the box aren't checked.
+- Setup follows the umask when it makes the box and box/released.
 - A drop is refused if its office isn't in the box, or if its text isn't UTF-8 or has only spaces,
   including zero-width ones. Its length has no limit, and a release holds all the texts in memory.
 - A comment's line endings (CR, CR LF, U+0085, U+2028 and U+2029) become LF. Byte-order marks are
@@ -62,8 +47,11 @@
 - A drop that exits with 0 has been kept. One that fails or is killed may have been, so trying again
   can add a second comment. Two drops with the same words are two comments.
 - A group that's large enough leaves whole. None of it is held back or blurred to make company for
-  others, and comments that have left don't count toward a later crowd.
+  others, even if that strands a rare language. Comments that have left don't count toward a later
+  crowd.
 - A release makes at most one new batch, with all of its crowds shuffled together.
+- A power cut after a batch appears, but before the disk has saved that, takes it back. It then
+  comes again, with the same names and contents.
 - A release needs room for a second copy of its comments. Without that it fails, and gives back the
   room that it took, so drops can go on.
 - A file in holding/waiting that's damaged, or wasn't made by a drop, is reported and left there, and
