@@ -6,7 +6,7 @@ import tasks
 import unix
 import server/scenarios {
   CommandResult, check_all_or_nothing, check_concurrent, kill, main_host, move_clock, power_loss,
-  read_file, run_command, start_command, wait, write_file,
+  read_file, remove_file, run_command, start_command, wait, write_file,
 }
 
 const setup = "setup box --crowd 2 --office Elm=North --office Oak=North --office Pier=South"
@@ -350,6 +350,48 @@ test "staff who can write in the box can't swap in a smaller crowd size" with sc
     )
 
     expect released() == []
+  })
+}
+
+fn set_up_elm(crowd_size: Int) -> CommandResult {
+  run_command("setup box --crowd {crowd_size} --office Elm=North")
+}
+
+// Changes the crowd size behind the program's back.
+fn edit_settings(crowd_size: Int) {
+  write_file(settings_path, `{"crowd_size":` + "{crowd_size}" + `,"districts":{"Elm":"North"}}`)
+}
+
+test "a release is refused while the settings give less than was promised" with scenarios {
+  on_new_machine(() => {
+    expect set_up_elm(17) == CommandResult {}
+    for text in ["a", "b"] { drop_comment(text) }
+    edit_settings(2)
+    before = files_in("box")
+    result = run_command("release box")
+    expect result.exit_code == 1 and result.stdout == "" and result.stderr.contains("17")
+    expect files_in("box") == before
+    edit_settings(17)
+    expect run_command("release box") == CommandResult { stdout: "2 comments waiting\n" }
+  })
+}
+
+test "setup doesn't replace lost settings with less than was promised" with scenarios {
+  on_new_machine(() => {
+    expect set_up_elm(5) == CommandResult {}
+    for text in ["a", "b"] { drop_comment(text) }
+    remove_file(settings_path)
+    before = files_in("box")
+    result = set_up_elm(each(2, 4))
+    expect result.exit_code == 1 and result.stderr.contains("5") and files_in("box") == before
+    crowd_size = each(5, 6)
+    expect set_up_elm(crowd_size) == CommandResult {}
+    for count in 2..crowd_size {
+      expect run_command("release box") == CommandResult { stdout: "{count} comments waiting\n" }
+      drop_comment("more")
+    }
+
+    expect run_command("release box").exit_code == 0 and released().size == crowd_size
   })
 }
 
