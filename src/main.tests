@@ -353,18 +353,19 @@ test "staff who can write in the box can't swap in a smaller crowd size" with sc
   })
 }
 
-fn set_up_elm(crowd_size: Int) -> CommandResult {
-  run_command("setup box --crowd {crowd_size} --office Elm=North")
+fn set_up_north(crowd_size: Int) -> CommandResult {
+  run_command("setup box --crowd {crowd_size} --office Elm=North --office Oak=North")
 }
 
 // Changes the crowd size behind the program's back.
 fn edit_settings(crowd_size: Int) {
-  write_file(settings_path, `{"crowd_size":` + "{crowd_size}" + `,"districts":{"Elm":"North"}}`)
+  districts = `"districts":{"Elm":"North","Oak":"North"}`
+  write_file(settings_path, "\{\"crowd_size\":{crowd_size},{districts}}")
 }
 
 test "a release is refused while the settings give less than was promised" with scenarios {
   on_new_machine(() => {
-    expect set_up_elm(17) == CommandResult {}
+    expect set_up_north(17) == CommandResult {}
     for text in ["a", "b"] { drop_comment(text) }
     edit_settings(2)
     before = files_in("box")
@@ -378,14 +379,14 @@ test "a release is refused while the settings give less than was promised" with 
 
 test "setup doesn't replace lost settings with less than was promised" with scenarios {
   on_new_machine(() => {
-    expect set_up_elm(5) == CommandResult {}
+    expect set_up_north(5) == CommandResult {}
     for text in ["a", "b"] { drop_comment(text) }
     remove_file(settings_path)
     before = files_in("box")
-    result = set_up_elm(each(2, 4))
+    result = set_up_north(each(2, 4))
     expect result.exit_code == 1 and result.stderr.contains("5") and files_in("box") == before
     crowd_size = each(5, 6)
-    expect set_up_elm(crowd_size) == CommandResult {}
+    expect set_up_north(crowd_size) == CommandResult {}
     for count in 2..crowd_size {
       expect run_command("release box") == CommandResult { stdout: "{count} comments waiting\n" }
       drop_comment("more")
@@ -415,22 +416,27 @@ test "a waiting comment keeps its district when its office moves" with scenarios
   })
 }
 
+// The texts that staff have been given, by their batch and their heading.
+fn released_crowds() -> Map<(Text, Text), List<Text>> {
+  var found = Map<(Text, Text), List<Text>>()
+  for path, contents in files_in("box/released") {
+    (heading, some(text)) = contents.cut_text("\n\n") else panic("there's no heading")
+    found.get_or_insert((path.cut_last('/').0, heading), []).push(text.trim())
+  }
+
+  found
+}
+
 // Moves every batch out of the box, as staff may, and returns the comments' texts. Each batch has
 // to be made of crowds by itself.
 fn collect_batches() -> List<Text> {
-  var texts = List<Text>(), crowd_sizes = Map<(Text, Text), Int>()
-  for path, contents in files_in("box/released") {
-    (heading, some(text)) = contents.cut_text("\n\n") else panic("there's no heading")
-    crowd_sizes.increment((path.cut_last('/').0, heading))
-    texts.push(text.trim())
-  }
-
-  expect crowd_sizes.all((_, size) => size >= 2)
+  collected = released_crowds().values()
+  expect collected.all(crowd => crowd.size >= 2)
   main_host().run_function(() => {
     for name in io.list_names("box/released") { io.remove_tree("box/released/{name}") }
   })
 
-  texts.sorted()
+  collected.join([]).sorted()
 }
 
 // Leaves a and b in one crowd, c and d in another, and one comment alone.
@@ -511,6 +517,62 @@ test "whatever fails while a killed release is finished, nothing is repeated" (o
     _ = simulate(() => run_command("release box"))
     early = collect_batches()
     expect early + recover() == ["a", "b", "c", "d"]
+  })
+}
+
+type SmallCrowd = Int where 2 <= it <= 4
+
+type Incident =
+  | dropped(at_oak: Bool)
+  | released
+  | release_killed(Operation)
+  | settings_lost
+  | settings_edited(SmallCrowd)
+  | settings_made_again(SmallCrowd)
+
+type History = List<Incident> where it.size <= 16
+
+test "whatever happens to the settings, no crowd is smaller than a member was promised" (
+  history: History,
+) with scenarios {
+  on_new_machine(() => {
+    expect set_up_north(3) == CommandResult {}
+
+    // Each comment's text is the size that its writer was promised.
+    for text in ["3", "3"] { drop_comment(text) }
+    var crowd_size: Int? = 3, dropped = 2
+    for incident in history {
+      match incident {
+        :dropped(at_oak) => if crowd_size is some(size) {
+          drop_comment("{size}", office: if at_oak { "Oak" } else { "Elm" })
+          dropped += 1
+        }
+        :released => _ = run_command("release box")
+        :release_killed(operation) => _ = kill_release_at(operation)
+        :settings_lost => {
+          remove_file(settings_path)
+          crowd_size = none
+        }
+        :settings_edited(size) => {
+          edit_settings(size)
+          crowd_size = size
+        }
+        :settings_made_again(size) => {
+          remove_file(settings_path)
+          crowd_size = if set_up_north(size).exit_code == 0 { size } else { none }
+        }
+      }
+    }
+
+    _ = run_command("release box")
+
+    // With settings that keep every promise, releases work again, and nothing has been lost.
+    edit_settings(4)
+    expect run_command("release box").exit_code == 0
+    expect released().size + files_in("box/holding/waiting").size == dropped
+    for _, crowd in released_crowds() {
+      expect crowd.all(text => text.to_int() is some(promised) and crowd.size >= promised)
+    }
   })
 }
 
