@@ -9,11 +9,12 @@
   than the waiting comments were promised. Saving the size with each comment would prevent that.
 
 ## Rules that must always hold
-1. I'm never alone: in my batch, at least the chosen number of comments have exactly my labels.
+1. I'm never alone: in my batch, at least the chosen number of comments have exactly my labels. That's
+   never fewer than I was promised, whatever happens to the settings.
 2. My comment reaches staff once. It's never lost and never repeated, even when releasers race, die
    or lose power. (The one exception is a batch that a power cut takes back, below.)
 3. If my group is too small, my comment keeps waiting, however old it is. If it's large enough, the
-   next release takes it.
+   next release takes it, unless the settings would break someone's promise.
 4. My labels are true, and are blurred only if sharper ones would have left me without a crowd.
 5. In a batch, nothing but the labels and my words says where or when I wrote: not the file's name,
    its times, or its place among the others.
@@ -22,6 +23,9 @@
 ## Other rules
 - The crowd size is at least 2, and is fixed when the box is made. A later setup may add offices or
   move them. A waiting comment keeps the district that its office had when it was dropped.
+- A comment is promised the crowd size that the settings gave when its drop began.
+- A release that's refused over a promise still delivers a batch that an earlier one had claimed,
+  since that batch kept its promises. It doesn't report it.
 - A crowd counts comments and not people, so someone who drops many comments can fill one alone.
 - District and month are the widest labels, and a language is either shown or withheld. So if a
   district's month ends with too few comments waiting, they wait for good.

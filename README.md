@@ -29,6 +29,12 @@ The exit code is 0 for success, even if nothing could leave, 1 for a failure or 
 for a bad command line, and 3 if another release outlasted `--wait`. It's 101 or 141 if a release
 did its work but couldn't print its report. Each command has `--help`.
 
+A comment is promised the crowd size that its box had when it was dropped. While
+box/holding/settings.json gives less than any waiting comment was promised, a release makes no new
+batch, and fails with the largest size promised. Restore that file, or remove it and run setup.
+**Comments that were saved before the program recorded promises have none,** and go by the settings,
+however small. Upgrade every kiosk together, since an older release skips newer comments as damaged.
+
 Keep the whole box on one local file system, and run every command under one account, which is the
 only one that may open box/holding. If that folder or box/holding/waiting is open to any other
 account, drops and releases are refused until setup is run again, which closes them. Let staff in

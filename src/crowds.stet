@@ -5,8 +5,22 @@ import ./labels { Blur, Labels, Origin }
 // The fewest comments that may share a combination of labels.
 pub type CrowdSize = Int where it >= 2, "has to be at least 2"
 
-// `id` is its file's name in the holding folder, and is never shown to staff.
-pub data Comment { id: Text, origin: Origin, text: Text }
+// `id` is its file's name in the holding folder, and is never shown to staff. `promised` is the
+// box's crowd size when it was dropped, or none if it was saved before drops recorded that.
+pub data Comment { id: Text, origin: Origin, text: Text, promised: CrowdSize? }
+
+pub spec fn Comment.may_leave_among(self, crowd_size: Int) -> Bool {
+  if @promised is some(size) { crowd_size >= size }
+}
+
+pub fn largest_promise(comments: [Comment]) -> CrowdSize? {
+  claim result is none or comments.any(comment => comment.promised == result)
+  claim every comment in comments {
+    comment.promised is none or (result is some(largest) and comment.may_leave_among(largest))
+  }
+
+  comments.filter_map(comment => comment.promised).max()
+}
 
 // A comment that has found a crowd.
 pub data Member { comment: Comment, blur: Blur }
@@ -23,6 +37,13 @@ pub data Plan { leaving: List<Member>, staying: List<Comment> }
 pub spec fn nobody_stands_out(members: [Member], crowd_size: Int) -> Bool {
   every member in members {
     members.count(other => other.labels() == member.labels()) >= crowd_size
+  }
+}
+
+// Each member shares its labels with as many as it was promised.
+pub spec fn keeps_promises(members: [Member]) -> Bool {
+  every member in members {
+    member.comment.may_leave_among(members.count(other => other.labels() == member.labels()))
   }
 }
 

@@ -4,7 +4,8 @@ import time { Date }
 fn comment_from(id: Int, line: Str) -> Comment {
   [office, district, language, date] = line.words().list() else panic("expected four words")
   day = Date.parse(date) else panic("expected a date")
-  Comment { id: "{id}", origin: Origin { office, district, language, day }, text: "text {id}" }
+  origin = Origin { office, district, language, day }
+  Comment { id: "{id}", origin, text: "text {id}", promised: none }
 }
 
 // Returns what becomes of each comment: its heading on one line, or "waits".

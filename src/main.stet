@@ -21,6 +21,9 @@ claim before batch.write(_, members) {
   }
 }
 
+// And whatever those settings are, no crowd is smaller than one of its members was promised.
+claim before batch.write(_, members) { crowds.keeps_promises(members) }
+
 // No other code changes a file, so the claims on these three cover every change.
 claim never uses files except [files.read, box.set_up, drop, release.run]
 
@@ -87,14 +90,17 @@ fn drop(folder: Path, options: Drop) -> u8 {
   // Nothing is left to wait where another account could look.
   claim before io.save_new(_, _, _) { box.check_private(folder) returned _ }
 
-  // What was typed is filed under the kiosk's office and that office's district.
-  claim before waiting.add(_, origin, typed) {
+  // What was typed is filed under the kiosk's office and that office's district, and is promised
+  // the box's crowd size.
+  claim before waiting.add(_, origin, typed, promised) {
     io.read_stdin returned typed
       and origin.office == options.office
       and origin.language == options.language.lower_ascii()
       and (options.date is none or options.date == origin.day)
       and any box.read_settings(from) returned settings {
-        from == folder and settings.districts.get(options.office) == origin.district
+        from == folder
+          and settings.districts.get(options.office) == origin.district
+          and promised == settings.crowd_size
       }
   }
 
@@ -107,7 +113,7 @@ fn drop(folder: Path, options: Drop) -> u8 {
   district = settings.districts.get(office) else fail error.other("this box has no office {office}")
   typed = io.read_stdin()
   day = options.date else zone.local(system.time_zone()).to_local(Clock.now()).date
-  waiting.add(folder, Origin { office, district, language, day }, typed)
+  waiting.add(folder, Origin { office, district, language, day }, typed, settings.crowd_size)
   0
 }
 

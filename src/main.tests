@@ -107,13 +107,14 @@ test "two setups at once agree on one crowd size" with scenarios {
   on_new_machine(() => check_concurrent(setup, "setup box --crowd {each(2, 3)} --office Bay=West"))
 }
 
-test "a dropped comment is kept with its district, through a power loss" with scenarios {
+test "a dropped comment is kept with its district and promise, through a power loss"
+    with scenarios {
   with_box(() => {
     drop_comment("Muito lento\r\n", office: "Pier", language: "pt-BR")
     power_loss()
     origin = `{"office":"Pier","district":"South","language":"pt-br","day":"2027-01-09"}`
     expect files_in("box/holding/waiting").values()
-      == [`{"origin":` + origin + `,"text":"Muito lento"}`]
+      == [`{"origin":` + origin + `,"text":"Muito lento","promised":2}`]
   })
 }
 
@@ -363,17 +364,64 @@ fn edit_settings(crowd_size: Int) {
   write_file(settings_path, "\{\"crowd_size\":{crowd_size},{districts}}")
 }
 
+fn promise_refusal(promised: Int) -> CommandResult {
+  refusal("a waiting comment was promised a crowd of {promised}: correct the settings")
+}
+
 test "a release is refused while the settings give less than was promised" with scenarios {
   on_new_machine(() => {
     expect set_up_north(17) == CommandResult {}
     for text in ["a", "b"] { drop_comment(text) }
     edit_settings(2)
     before = files_in("box")
-    result = run_command("release box")
-    expect result.exit_code == 1 and result.stdout == "" and result.stderr.contains("17")
-    expect files_in("box") == before
+    expect run_command("release box") == promise_refusal(17) and files_in("box") == before
     edit_settings(17)
     expect run_command("release box") == CommandResult { stdout: "2 comments waiting\n" }
+  })
+}
+
+test "one comment's larger promise holds back every crowd" with scenarios {
+  with_box(() => {
+    for text in ["a", "b"] { drop_comment(text) }
+    for crowd_size in [4, 9, 3] {
+      edit_settings(crowd_size)
+      drop_comment("c", day: "202{crowd_size}-01-09")
+    }
+
+    edit_settings(each(2, 8))
+    before = files_in("box")
+    expect run_command("release box") == promise_refusal(9) and files_in("box") == before
+  })
+}
+
+test "a comment keeps its promise if the settings shrink while it's being typed" with scenarios {
+  on_new_machine(() => {
+    expect set_up_north(5) == CommandResult {}
+    kiosk = start_command("drop box --office Elm --language en", has_terminal: true)
+    wait(1m)
+    remove_file(settings_path)
+    expect set_up_north(2) == CommandResult {}
+    kiosk.type_text("a\n")
+    kiosk.close_input()
+    expect kiosk.wait_for_exit(1m) == 0 and run_command("release box") == promise_refusal(5)
+  })
+}
+
+// Adds a comment as the program saved them before it recorded promises.
+fn write_older_comment(json_text: Str) {
+  origin = `{"office":"Elm","district":"North","language":"en","day":"2027-01-09"}`
+  path = "box/holding/waiting/0123456789abcdef0123456789abcdef.json"
+  write_file(path, `{"origin":` + origin + `,"text":"` + json_text + `"}`)
+}
+
+test "a comment with no recorded promise goes by the settings" with scenarios {
+  on_new_machine(() => {
+    write_older_comment("older")
+    expect set_up_north(2).exit_code == 0
+    expect run_command("release box") == CommandResult { stdout: "1 comment waiting\n" }
+    drop_comment("newer")
+    expect run_command("release box").exit_code == 0
+    expect released() == [sharp("newer"), sharp("older")]
   })
 }
 
@@ -656,6 +704,19 @@ test "a batch that can't be delivered is kept for the next release" with scenari
       and result.stderr.contains("a delivery to box/released that failed")
     expect run_command(setup).exit_code == 0
     expect recover() == ["a", "b", "c", "d"]
+  })
+}
+
+test "a release that's refused over a promise still delivers an earlier claim" with scenarios {
+  with_box(() => {
+    for text in ["a", "b"] { drop_comment(text) }
+    main_host().run_function(() => io.remove("box/released"))
+    expect run_command("release box").exit_code == 1 and run_command(setup).exit_code == 0
+    edit_settings(3)
+    for text in ["c", "d"] { drop_comment(text) }
+    edit_settings(2)
+    expect run_command("release box") == promise_refusal(3)
+    expect collect_batches() == ["a", "b"] and files_in("box/holding/waiting").size == 2
   })
 }
 

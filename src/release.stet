@@ -56,6 +56,11 @@ fn use_turn(turn: Turn, crowd_size: CrowdSize) -> Outcome {
     size == crowd_size and any waiting.read_all(_) returned found { comments == found.comments }
   }
 
+  // Nothing is planned while any comment was promised more, even one that would have stayed.
+  claim before crowds.plan(comments, size) {
+    every comment in comments { comment.may_leave_among(size) }
+  }
+
   claim before make_claim(_, members) {
     make_claim never called and any crowds.plan returned plan { members == plan.leaving }
   }
@@ -79,6 +84,10 @@ fn use_turn(turn: Turn, crowd_size: CrowdSize) -> Outcome {
   discard_unfinished(turn)
 
   found = waiting.read_all(turn)
+  if crowds.largest_promise(found.comments) is some(promised) and promised > crowd_size {
+    fail error.other("a waiting comment was promised a crowd of {promised}: correct the settings")
+  }
+
   plan = crowds.plan(found.comments, crowd_size)
   if not plan.leaving.is_empty() {
     make_claim(turn, plan.leaving) catch e {

@@ -7,11 +7,11 @@ import io
 import json { Json }
 import unicode
 import ./box
-import ./crowds { Comment }
+import ./crowds { Comment, CrowdSize }
 import ./labels { Origin }
 import ./turn { Turn }
 
-data Saved { origin: Origin, text: Text }
+data Saved { origin: Origin, text: Text, promised: CrowdSize? }
 Saved is Json { is_saved = true }
 
 const name_bytes = 16
@@ -23,15 +23,15 @@ pub fn random_name() -> Text uses Random { codec.hex(Random.bytes(name_bytes)) }
 pub fn file_of(folder: Path, id: Str) -> Path { "{box.waiting(folder)}/{id}" }
 
 // The comment is on the disk when this returns. A release sees all of it or none.
-pub fn add(folder: Path, origin: Origin, typed: [u8]) {
+pub fn add(folder: Path, origin: Origin, typed: [u8], promised: CrowdSize) {
   // What's saved is this comment, and it's saved once.
   claim before io.save_new(_, contents, _) {
     not io.save_new called and any tidy(raw) returned text {
-      raw == typed and json.spells(contents, Saved { origin, text })
+      raw == typed and json.spells(contents, Saved { origin, text, promised })
     }
   }
 
-  saved = Saved { origin, text: tidy(typed) }
+  saved = Saved { origin, text: tidy(typed), promised }
   box.check_private(folder)
   io.save_new(file_of(folder, new_id()), json.encode(saved))
 }
@@ -113,7 +113,9 @@ fn read_comment(folder: Path, name: Str) -> Comment {
     result.id == name and any io.read(path, _) returned contents {
       path == file_of(folder, name) and every saved: Saved {
         if json.spells(contents, saved) {
-          result.origin == saved.origin and result.text == saved.text
+          result.origin == saved.origin
+            and result.text == saved.text
+            and result.promised == saved.promised
         }
       }
     }
@@ -132,7 +134,7 @@ fn read_comment(folder: Path, name: Str) -> Comment {
 
   // The decoder's own message could quote the comment, so it's left out.
   saved = json.decode_saved<Saved>(contents) catch _ { fail error.other("{path} is damaged") }
-  Comment { id: name, origin: saved.origin, text: saved.text }
+  Comment { id: name, origin: saved.origin, text: saved.text, promised: saved.promised }
 }
 
 // An editor's backup of a comment has another kind of name, and mustn't be released as a second
