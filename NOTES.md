@@ -5,8 +5,6 @@
   can send control codes to the terminal of someone who uses `cat`, and a kiosk that writes é as two
   characters, or adds a NUL, marks its comments. Escaping control characters and converting to NFC
   would stop those, but staff would no longer get exactly what was typed.
-- **What if holding/settings.json is lost?** Setup then accepts any crowd size, even a smaller one
-  than the waiting comments were promised. Saving the size with each comment would prevent that.
 
 ## Rules that must always hold
 1. I'm never alone: in my batch, at least the chosen number of comments have exactly my labels. That's
@@ -60,4 +58,4 @@
   room that it took, so drops can go on.
 - A file in holding/waiting that's damaged, or wasn't made by a drop, is reported and left there, and
   the release goes on. One that can't be read stops the release, so that its crowd doesn't leave
-  without it.
+  without it. A setup that replaces lost settings ignores the first kind, and fails on the second.

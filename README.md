@@ -31,7 +31,9 @@ did its work but couldn't print its report. Each command has `--help`.
 
 A comment is promised the crowd size that its box had when it was dropped. While
 box/holding/settings.json gives less than any waiting comment was promised, a release makes no new
-batch, and fails with the largest size promised. Restore that file, or remove it and run setup.
+batch, and fails with the largest size promised. Restore that file, or remove it and run setup,
+which accepts that size or a larger one.
+
 **Comments that were saved before the program recorded promises have none,** and go by the settings,
 however small. Upgrade every kiosk together, since an older release skips newer comments as damaged.
 

@@ -14,6 +14,7 @@ import json { Json }
 import unix { Process }
 import ./crowds { CrowdSize }
 import ./labels { Name }
+import ./waiting { largest_promise }
 
 // `districts` gives the district of each office.
 pub data Settings { crowd_size: CrowdSize, districts: Map<Name, Name> }
@@ -38,6 +39,10 @@ pub fn set_up(box: Path, wanted: Settings) {
   make_private_folder(waiting(box))
   check_private(box)  // Some disks ignore a change of mode.
   io.update(settings_file(box), contents => {
+    if contents is none and largest_promise(box) is some(size) and size > wanted.crowd_size {
+      fail error.other("a waiting comment was promised a crowd of {size}: --crowd can't be less")
+    }
+
     var settings = if contents is some(saved) { decode_settings(box, saved) } else { wanted }
 
     // The comments that are waiting were given on the promise of this size.

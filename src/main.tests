@@ -444,6 +444,55 @@ test "setup doesn't replace lost settings with less than was promised" with scen
   })
 }
 
+test "setup goes by the largest promise, whatever else is waiting" with scenarios {
+  with_box(() => {
+    for crowd_size in [4, 9, 3] {
+      edit_settings(crowd_size)
+      drop_comment("a")
+    }
+
+    write_older_comment("older")
+    write_file("box/holding/waiting/{"0".repeat(32)}.json", "damaged")
+    write_file("box/holding/waiting/stray", "")
+    remove_file(settings_path)
+    expect set_up_north(8)
+      == refusal("a waiting comment was promised a crowd of 9: --crowd can't be less")
+    expect set_up_north(9) == CommandResult {}
+  })
+}
+
+test "whatever fails, setup doesn't overlook a promise" with scenarios {
+  on_new_machine(() => {
+    expect set_up_north(3) == CommandResult {}
+    drop_comment("a")
+    remove_file(settings_path)
+    expect simulate(() => set_up_north(2)).exit_code != 0 and read_file(settings_path) is none
+  })
+}
+
+test "lost settings can be made again while a release removes comments" with scenarios {
+  with_box(() => {
+    drop_two_crowds()
+    remove_file(settings_path)
+    operation = each(1..=80)
+    (result, meanwhile) = sim.pause_at_file_operation(
+      operation,
+      1m,
+      () => run_command(setup),
+      _ => {
+        // This stands for a release that had read the settings before they were lost.
+        edit_settings(2)
+        exit_code = run_command("release box").exit_code
+        remove_file(settings_path)
+        exit_code
+      },
+    )
+
+    expect result == CommandResult {}
+    expect meanwhile is none or (meanwhile == 0 and operation < 80)
+  })
+}
+
 test "setup makes no box on a disk that can't keep a folder private" with scenarios {
   on_new_machine(() => {
     main_host().edit_disk(disk => disk.fixed_mode = 0o755)

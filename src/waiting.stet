@@ -107,6 +107,21 @@ spec fn accounts_for(comments: [Comment], names: [Text]) -> Bool {
     }
 }
 
+// This takes no turn, so it passes over a comment that a release has just removed, as well as what
+// isn't a comment.
+pub fn largest_promise(folder: Path) -> CrowdSize? {
+  promises = io.list_names(box.waiting(folder)).filter_map(name => {
+    comment = read_comment(folder, name) catch e {
+      if e is error.Error(_) | io.Error { reason: :missing, .. } { return none }
+      fail e
+    }
+
+    comment.promised
+  })
+
+  promises.max()
+}
+
 fn read_comment(folder: Path, name: Str) -> Comment {
   // A comment reads back as a drop saved it.
   claim if succeeds {
