@@ -127,6 +127,30 @@ test "a kiosk's byte-order marks and line endings don't reach staff" with scenar
   })
 }
 
+test "control codes and a kiosk's way of spelling accents don't reach staff" with scenarios {
+  with_box(() => {
+    (sent, words) = each(
+      ("hi\u{1b}[2J", "hi[2J"),
+      ("e\u{0}\u{301}", "\u{e9}"),
+      ("Cafe\u{301} closed.\u{1b}[2J\u{0}\n", "Caf\u{e9} closed.[2J"),
+      ("one\r\u{0}\ntwo", "one\ntwo"),
+      ("one\u{b}two\u{c}three\tfour", "one\ntwo\nthree\tfour"),
+    )
+    for text in [sent, words] { drop_comment(text) }
+    expect run_command("release box").exit_code == 0
+    expect released() == [sharp(words), sharp(words)]
+  })
+}
+
+test "a comment of nothing but control codes doesn't fill a place in a crowd" with scenarios {
+  with_box(() => {
+    input = each("\u{0}", "\u{0}\u{7}\u{1b}\u{9b}\n")
+    expect run_command("drop box --office Elm --language en", input: input)
+      == refusal("the comment is empty")
+    expect files_in("box/holding/waiting").is_empty()
+  })
+}
+
 test "a drop that's refused keeps nothing" with scenarios {
   with_box(() => {
     command = "drop box --office Elm --language en"
