@@ -1,10 +1,10 @@
 # Notes
 
 ## Open questions
-- **Should a comment's characters be cleaned up further?** They're delivered as typed. So a writer
-  can send control codes to the terminal of someone who uses `cat`, and a kiosk that writes é as two
-  characters, or adds a NUL, marks its comments. Escaping control characters and converting to NFC
-  would stop those, but staff would no longer get exactly what was typed.
+- **Is a comment blank if it has only direction marks, or other invisible characters such as a soft
+  hyphen?** Blank means only spaces, including zero-width ones and joiners, so such a comment is
+  kept and counts toward a crowd. And since direction marks and joiners stay, a kiosk that adds its
+  own still marks its comments.
 
 ## Rules that must always hold
 1. I'm never alone: in my batch, at least the chosen number of comments have exactly my labels. That's
@@ -17,6 +17,8 @@
 5. In a batch, nothing but the labels and my words says where or when I wrote: not the file's name,
    its times, or its place among the others.
 6. Staff see a whole batch or none of it, and can't see what's still waiting.
+7. The same words reach staff as the same bytes from any kiosk, with no control character but tab
+   and newline. (Comments that an older program saved are delivered as they are.)
 
 ## Other rules
 - The crowd size is at least 2, and is fixed when the box is made. A later setup may add offices or
@@ -38,10 +40,13 @@
   owns it. Setup doesn't change that folder's mode, since it may have other uses. The folders above
   the box aren't checked.
 - Setup follows the umask when it makes the box and box/released.
-- A drop is refused if its office isn't in the box, or if its text isn't UTF-8 or has only spaces,
-  including zero-width ones. Its length has no limit, and a release holds all the texts in memory.
-- A comment's line endings (CR, CR LF, U+0085, U+2028 and U+2029) become LF. Byte-order marks are
-  dropped wherever they are, and so is space at either end. The rest is delivered as it was typed.
+- A drop is refused if its office isn't in the box, or if its text isn't UTF-8, or once tidied has
+  only spaces, including zero-width ones. Its length has no limit, and a release holds all the texts
+  in memory.
+- A drop tidies a comment in this order. Byte-order marks and control characters (U+0000 to U+001F,
+  and U+007F to U+009F) are removed, except tabs and line endings. Line endings (CR, CR LF, vertical
+  tab, form feed, U+0085, U+2028 and U+2029) become LF. The text is put in NFC form, and space at
+  either end is removed. Joiners and direction marks stay. A release delivers it as it was saved.
 - A language is ASCII letters, digits and hyphens, and its case is ignored. The names of offices and
   districts have to match exactly, so North and north are two districts. Setup refuses a name with
   any kind of space at either end.

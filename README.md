@@ -14,7 +14,7 @@ Build it with `stet release -o out/crowds`, and put out/crowds on your PATH. The
     crowds release box    # 2 comments waiting
     echo 'Nobody could translate.' | crowds drop box --office Oak --language so
     crowds release box    # released 3 comments in batch-…
-    less box/released/*/*    # not cat, since a comment may have terminal control codes
+    less box/released/*/*
 
 Each comment is a text file with a random name, dated 1 January 2000:
 
@@ -23,6 +23,10 @@ Each comment is a text file with a random name, dated 1 January 2000:
     Day: 2027-01-09
 
     Nobody could translate.
+
+A drop removes control characters other than tabs and line endings, makes each line ending a
+newline, and puts the text in Unicode's NFC form. **Comments that an older program saved are
+delivered as they are,** so until those have left, read batches with `less` and not `cat`.
 
 Any number of drops and releases may run at once. If a release dies, the next one finishes its work.
 The exit code is 0 for success, even if nothing could leave, 1 for a failure or a skipped file, 2
@@ -49,7 +53,8 @@ size. Every command checks that. The same goes for the folders above the box, un
 like /tmp, and **those aren't checked**.
 
 ## What it can't hide
-- A comment's own words, how their characters are encoded, and the language that they're written in.
+- A comment's own words, any joiners or direction marks among them, and the language that they're
+  written in.
 - A comment whose whole crowd was dropped by someone who's looking for it.
 - When a batch arrived. A release right after each drop shows when one of its comments was written,
   so release on a schedule, such as weekly. That also gives sharper labels.
@@ -107,7 +112,8 @@ also take it that nothing else changes box/holding.
 - That every order is as likely, that a released name owes nothing to a waiting one, and the files'
   times and permissions.
 - That a command that runs out of room gives back what it took.
-- The wording of a heading, the tidying of a comment's text, and today's date.
+- The tidying of a comment's text. The tests try every character, and compare NFC with Python's.
+- The wording of a heading, and today's date.
 - Where the box's folders are, and that a good drop or release is accepted.
 - Setup, including its closing of open folders, and the command line.
 - Size. The tests release 20,000 comments. By hand, 300,000 took under a minute and 300 MB.

@@ -449,6 +449,15 @@ test "a comment with no recorded promise goes by the settings" with scenarios {
   })
 }
 
+test "a comment that's already waiting is delivered as it was saved" with scenarios {
+  with_box(() => {
+    write_older_comment(`e\u0301\u001b[2J`)
+    drop_comment("newer")
+    expect run_command("release box").exit_code == 0
+    expect released() == [sharp("e\u{301}\u{1b}[2J"), sharp("newer")]
+  })
+}
+
 test "setup doesn't replace lost settings with less than was promised" with scenarios {
   on_new_machine(() => {
     expect set_up_north(5) == CommandResult {}

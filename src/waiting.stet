@@ -43,16 +43,37 @@ fn new_id() -> Text {
   "{random_name()}.json"
 }
 
-const byte_order_mark = "\u{feff}"
-
 // CR LF is first, so that it counts as one.
-const other_line_endings: List<Text> = ["\r\n", "\r", "\u{85}", "\u{2028}", "\u{2029}"]
+const other_line_endings: List<Text> = [
+  "\r\n",
+  "\r",
+  "\u{b}",
+  "\u{c}",
+  "\u{85}",
+  "\u{2028}",
+  "\u{2029}",
+]
 
-// Kiosks differ in their line endings and byte-order marks, which could give an office away.
+table is_removed(char: Char) -> Bool {
+  '\t'..='\r' or '\u{85}'                   => false  // These are tab and line endings.
+  '\u{0}'..='\u{1f}' or '\u{7f}'..='\u{9f}' => true   // These are the other control characters.
+  '\u{feff}'                                => true   // This is the byte-order mark.
+  else                                      => false
+}
+
+// Kiosks differ in their line endings, byte-order marks and accents, which could give an office
+// away. And a control code could command a staff terminal.
 fn tidy(typed: [u8]) -> Text {
   raw = typed.utf8() else fail error.other("the comment isn't UTF-8")
-  var plain = raw.replace(byte_order_mark, "")
+
+  // Removal comes first, since it can bring together a CR and its LF, or a letter and its accent.
+  var plain = ""
+  for char in raw.chars {
+    if not is_removed(char) { plain.push_char(char) }
+  }
+
   for ending in other_line_endings { plain = plain.replace(ending, "\n") }
+  plain = unicode.nfc(plain)
   text = unicode.trim(plain)
   if text.is_blank() { fail error.other("the comment is empty") }
   text
