@@ -72,6 +72,8 @@ like /tmp, and **those aren't checked**.
 - A drop saves its comment with the office and language that it was given, any `--date`, and that
   office's district. A release reads those back unchanged, and the labels that it chooses are true
   of them.
+- With no `--date`, the day that's saved is the clock's, in the kiosk's time zone. Working out a
+  zone's days is left to Stet's library.
 - The plan for a release puts each comment that was read either in the batch or back to wait, once
   and unchanged. No group that's large enough is left waiting, or passed over for a later blur.
 
@@ -113,7 +115,7 @@ also take it that nothing else changes box/holding.
   times and permissions.
 - That a command that runs out of room gives back what it took.
 - The tidying of a comment's text. The tests try every character, and compare NFC with Python's.
-- The wording of a heading, and today's date.
+- The wording of a heading.
 - Where the box's folders are, and that a good drop or release is accepted.
 - Setup, including its closing of open folders, and the command line.
 - Size. The tests release 20,000 comments. By hand, 300,000 took under a minute and 300 MB.

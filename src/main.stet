@@ -104,6 +104,14 @@ fn drop(folder: Path, options: Drop) -> u8 {
       }
   }
 
+  // With no --date, its day is the one that the clock shows in the kiosk's time zone.
+  claim before waiting.add(_, origin, _, _) {
+    options.date is not none or any zone.local(rules) returned here {
+      system.time_zone returned rules
+        and any Clock.now returned now { origin.day == here.to_local(now).date }
+    }
+  }
+
   language = Language.of(options.language.lower_ascii()) else return cli.report(
     cli.invalid("crowds", "--language has to be letters, digits and hyphens")
   )

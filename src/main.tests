@@ -3,10 +3,11 @@ import file_details
 import io
 import sim
 import tasks
+import time
 import unix
 import server/scenarios {
-  CommandResult, check_all_or_nothing, check_concurrent, kill, main_host, move_clock, power_loss,
-  read_file, remove_file, run_command, start_command, wait, write_file,
+  CommandResult, check_all_or_nothing, check_concurrent, checkpoint, kill, main_host, move_clock,
+  power_loss, read_file, remove_file, run_command, start_command, wait, write_file,
 }
 
 const setup = "setup box --crowd 2 --office Elm=North --office Oak=North --office Pier=South"
@@ -115,6 +116,29 @@ test "a dropped comment is kept with its district and promise, through a power l
     origin = `{"office":"Pier","district":"South","language":"pt-br","day":"2027-01-09"}`
     expect files_in("box/holding/waiting").values()
       == [`{"origin":` + origin + `,"text":"Muito lento","promised":2}`]
+  })
+}
+
+test "a drop with no date is labeled with the kiosk's day, on either side of midnight"
+    with scenarios {
+  (zone_rule, offset) = each(("UTC", "Z"), ("EAST-5:45", "+05:45"), ("WEST8", "-08:00"))
+  (day, time_of_day) = each(
+    ("2027-01-31", "23:30:00"),
+    ("2027-01-31", "23:59:59"),
+    ("2027-02-01", "00:00:00"),
+    ("2027-02-01", "00:30:00"),
+  )
+  scenarios.run(main, autostart: false, settings: ["TZ={zone_rule}"], () => {
+    expect run_command(setup) == CommandResult {}
+    moment = time.parse("{day}T{time_of_day}{offset}") else panic("that isn't a time")
+    move_clock(moment - Moment.from_ms(checkpoint().at))
+    for _ in 0..2 {
+      expect run_command("drop box --office Elm --language en", input: "a") == CommandResult {}
+    }
+
+    expect run_command("release box").exit_code == 0
+    labeled = "Office: Elm\nLanguage: en\nDay: {day}\n\na\n"
+    expect released() == [labeled, labeled]
   })
 }
 
