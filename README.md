@@ -68,7 +68,10 @@ like /tmp, and **those aren't checked**.
 ## What's proved
 **Crowds and labels**
 - Among the comments that are chosen for a batch, every combination of labels is shared by at least
-  the number in the box's settings.
+  the number in the box's settings, and by at least the number that each of them was promised.
+- A drop saves the crowd size in the box's settings as its comment's promise, and a release reads
+  that back unchanged. It plans no batch if any comment that it read was promised more than the
+  settings give.
 - A drop saves its comment with the office and language that it was given, any `--date`, and that
   office's district. A release reads those back unchanged, and the labels that it chooses are true
   of them.
@@ -117,7 +120,8 @@ also take it that nothing else changes box/holding.
 - The tidying of a comment's text. The tests try every character, and compare NFC with Python's.
 - The wording of a heading.
 - Where the box's folders are, and that a good drop or release is accepted.
-- Setup, including its closing of open folders, and the command line.
+- That a release that's refused over a promise names the largest, and keeps every waiting comment.
+- Setup, including its closing of open folders and its check of promises, and the command line.
 - Size. The tests release 20,000 comments. By hand, 300,000 took under a minute and 300 MB.
 
 NOTES.md has the open questions and the smaller rules.
