@@ -7,8 +7,8 @@
   own still marks its comments.
 
 ## Rules that must always hold
-1. I'm never alone: in my batch, at least the chosen number of comments have exactly my labels. That's
-   never fewer than I was promised, whatever happens to the settings.
+1. I'm never alone: in my batch, at least the chosen number of comments have exactly my labels.
+   That's never fewer than I was promised, whatever happens to the settings.
 2. My comment reaches staff once. It's never lost and never repeated, even when releasers race, die
    or lose power. (The one exception is a batch that a power cut takes back, below.)
 3. If my group is too small, my comment keeps waiting, however old it is. If it's large enough, the
@@ -61,6 +61,6 @@
   comes again, with the same names and contents.
 - A release needs room for a second copy of its comments. Without that it fails, and gives back the
   room that it took, so drops can go on.
-- A file in holding/waiting that's damaged, or wasn't made by a drop, is reported and left there, and
-  the release goes on. One that can't be read stops the release, so that its crowd doesn't leave
+- A file in holding/waiting that's damaged, or wasn't made by a drop, is reported and left there,
+  and the release goes on. One that can't be read stops the release, so that its crowd doesn't leave
   without it. A setup that replaces lost settings ignores the first kind, and fails on the second.
