@@ -1,24 +1,26 @@
 # Notes
 
 ## Open questions
-- **Is a comment blank if it has only direction marks, or other invisible characters such as a soft
-  hyphen?** Blank means only spaces, including zero-width ones and joiners, so such a comment is
-  kept and counts toward a crowd. And since direction marks and joiners stay, a kiosk that adds its
-  own still marks its comments.
+None.
 
 ## Rules that must always hold
 1. I'm never alone: in my batch, at least the chosen number of comments have exactly my labels.
-   That's never fewer than I was promised, whatever happens to the settings.
+   That's never fewer than I was promised, however wide my labels are, and whatever happens to the
+   settings.
 2. My comment reaches staff once. It's never lost and never repeated, even when releasers race, die
    or lose power. (The one exception is a batch that a power cut takes back, below.)
 3. If my group is too small, my comment keeps waiting, however old it is. If it's large enough, the
-   next release takes it, unless the settings would break someone's promise.
-4. My labels are true, and are blurred only if sharper ones would have left me without a crowd.
+   next release takes it, unless the settings would break someone's promise. (A quarter's or a
+   year's group needs a release with `--widen`, for which that period is closed.)
+4. My labels are true, and are blurred only if sharper ones would have left me without a crowd. I
+   get a quarter or a year only when that period is closed, and no earlier step gave me a crowd.
 5. In a batch, nothing but the labels and my words says where or when I wrote: not the file's name,
    its times, or its place among the others.
 6. Staff see a whole batch or none of it, and can't see what's still waiting.
 7. The same words reach staff as the same bytes from any kiosk, with no control character but tab
    and newline. (Comments that an older program saved are delivered as they are.)
+8. A dry run changes nothing, and the same release straight after it makes exactly the crowds that
+   it listed. It never shows my words, or my labels if I would wait.
 
 ## Other rules
 - The crowd size is at least 2, and is fixed when the box is made. A later setup may add offices or
@@ -27,10 +29,19 @@
 - A release that's refused over a promise still delivers a batch that an earlier one had claimed,
   since that batch kept its promises. It doesn't report it.
 - A crowd counts comments and not people, so someone who drops many comments can fill one alone.
-- District and month are the widest labels, and a language is either shown or withheld. So if a
-  district's month ends with too few comments waiting, they wait for good.
-- A release blurs as few labels as it can, and among those the date first, then the office, then the
-  language.
+- Without `--widen`, district and month are the widest labels. Years are never joined, so if a year
+  ends with too few comments waiting in the whole box, they wait for good.
+- Up to district and month, a release blurs as few labels as it can, and among those the date first,
+  then the office, then the language. `--widen` tries its ten steps after all eight of those.
+- A quarter or a year is closed if its last day is on or before the `--through` day. That day has to
+  be before today in the releaser's time zone, and is yesterday by default. Today is the day when
+  the command starts, however long it waits for its turn.
+- The box doesn't remember what was closed. A comment that's dropped late into a closed period is
+  treated like any other.
+- A dry run leaves a claimed batch undelivered. Its comments are in no line and neither total, and
+  their files and promises aren't checked, since a release would remove them first. Standard error
+  says that a batch is still to be delivered, even if the dry run is then refused over a promise.
+- A dry run doesn't find out whether a release would have the room or the permission to write.
 - Staff have no login on the kiosks' machine, where `ps` and `df` would show them each drop.
 - If holding or holding/waiting is open to others, drops and releases are refused until setup closes
   it. They don't close it themselves, so that someone finds out.
@@ -40,13 +51,16 @@
   owns it. Setup doesn't change that folder's mode, since it may have other uses. The folders above
   the box aren't checked.
 - Setup follows the umask when it makes the box and box/released.
-- A drop is refused if its office isn't in the box, or if its text isn't UTF-8, or once tidied has
-  only spaces, including zero-width ones. Its length has no limit, and a release holds all the texts
-  in memory.
+- A drop is refused if its office isn't in the box, or if its text isn't UTF-8, or once tidied is
+  blank. Its length has no limit, and a release holds all the texts in memory.
+- A comment is blank if it has only spaces (including U+200B to U+200D, and U+2060), soft hyphens
+  and direction marks (U+061C, U+200E, U+200F, U+202A to U+202E, and U+2066 to U+2069). Any other
+  character counts, even an invisible one. A blank comment that's already waiting is still released.
 - A drop tidies a comment in this order. Byte-order marks and control characters (U+0000 to U+001F,
   and U+007F to U+009F) are removed, except tabs and line endings. Line endings (CR, CR LF, vertical
   tab, form feed, U+0085, U+2028 and U+2029) become LF. The text is put in NFC form, and space at
-  either end is removed. Joiners and direction marks stay. A release delivers it as it was saved.
+  either end is removed. Joiners, soft hyphens and direction marks stay. A release delivers it as it
+  was saved.
 - A language is ASCII letters, digits and hyphens, and its case is ignored. The names of offices and
   districts have to match exactly, so North and north are two districts. Setup refuses a name with
   any kind of space at either end.
