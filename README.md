@@ -25,8 +25,9 @@ Each comment is a text file with a random name, dated 1 January 2000:
     Nobody could translate.
 
 A drop removes control characters other than tabs and line endings, makes each line ending a
-newline, and puts the text in Unicode's NFC form. **Comments that an older program saved are
-delivered as they are,** so until those have left, read batches with `less` and not `cat`.
+newline, and puts the text in Unicode's NFC form. It refuses a comment that has only spaces, soft
+hyphens and direction marks. **Comments that an older program saved are delivered as they are,** so
+until those have left, read batches with `less` and not `cat`.
 
 Any number of drops and releases may run at once. If a release dies, the next one finishes its work.
 The exit code is 0 for success, even if nothing could leave, 1 for a failure or a skipped file, 2
@@ -53,8 +54,9 @@ size. Every command checks that. The same goes for the folders above the box, un
 like /tmp, and **those aren't checked**.
 
 ## What it can't hide
-- A comment's own words, any joiners or direction marks among them, and the language that they're
-  written in.
+- A comment's own words, and the language that they're written in.
+- Any joiners, soft hyphens or direction marks among those words. They stay, so a kiosk that adds
+  its own marks its comments.
 - A comment whose whole crowd was dropped by someone who's looking for it.
 - When a batch arrived. A release right after each drop shows when one of its comments was written,
   so release on a schedule, such as weekly. That also gives sharper labels.

@@ -175,6 +175,18 @@ test "a comment of nothing but control codes doesn't fill a place in a crowd" wi
   })
 }
 
+test "direction marks and soft hyphens are refused alone, and kept among words" with scenarios {
+  with_box(() => {
+    marks = each("\u{ad}", "\u{200f}", "\u{202b} \u{200b}\u{ad}\n\u{61c}\u{2066}\u{2069}\u{202c}")
+    expect run_command("drop box --office Elm --language en", input: marks)
+      == refusal("the comment is empty")
+    expect files_in("box/holding/waiting").is_empty()
+    for text in ["{marks}a", "b{marks}"] { drop_comment(text) }
+    expect run_command("release box").exit_code == 0
+    expect released() == [sharp("b{marks}"), sharp("{marks}a")]
+  })
+}
+
 test "a drop that's refused keeps nothing" with scenarios {
   with_box(() => {
     command = "drop box --office Elm --language en"

@@ -61,6 +61,15 @@ table is_removed(char: Char) -> Bool {
   else                                      => false
 }
 
+// A comment needs some other character. Beside one, these stay.
+table is_blank(char: Char) -> Bool {
+  '\u{200b}'..='\u{200d}' or '\u{2060}' => true               // These have no width.
+  '\u{ad}'                              => true               // This is the soft hyphen.
+  '\u{61c}' or '\u{200e}' or '\u{200f}' => true               // These are direction marks,
+  '\u{202a}'..='\u{202e}' or '\u{2066}'..='\u{2069}' => true  // and so are these.
+  else                                  => char.is_space()
+}
+
 // Kiosks differ in their line endings, byte-order marks and accents, which could give an office
 // away. And a control code could command a staff terminal.
 fn tidy(typed: [u8]) -> Text {
@@ -75,7 +84,7 @@ fn tidy(typed: [u8]) -> Text {
   for ending in other_line_endings { plain = plain.replace(ending, "\n") }
   plain = unicode.nfc(plain)
   text = unicode.trim(plain)
-  if text.is_blank() { fail error.other("the comment is empty") }
+  if text.chars.all(is_blank) { fail error.other("the comment is empty") }
   text
 }
 

@@ -8,6 +8,7 @@ table Piece   | sent: Str                  | kept: Str {
   ligature    | "\u{fb01}"                 | "\u{fb01}"  // NFKC would split it, but NFC doesn't.
   joiner      | "\u{200c}"                 | "\u{200c}"  // Persian is spelled with it.
   direction   | "\u{200f}"                 | "\u{200f}"
+  soft_hyphen | "\u{ad}"                   | "\u{ad}"
   space       | " "                        | " "
   tab         | "\t"                       | "\t"
   mark        | "\u{feff}"                 | ""
@@ -20,7 +21,7 @@ test "the same words are saved the same way, whichever kiosk sends them" (pieces
   typed = pieces.map(piece => piece.sent.replace("\n", line_ending)).join("")
   sent = typed.char_list().map(char => "{char}{padding}").join("")
   words = pieces.map(piece => piece.kept).join("")
-  if words.is_blank() {
+  if words.replace("\u{200f}", "").replace("\u{ad}", "").is_blank() {
     expect tidy(sent) fails error.Error(_)
   } else {
     expect tidy(sent) == words.trim()
@@ -47,6 +48,20 @@ test "each character is removed, ends a line or stays, and none leaves a control
       0x0a..=0x0d | 0x85 | 0x2028 | 0x2029 => "a\nb"
       0x00..=0x1f | 0x7f..=0x9f | 0xfeff => "ab"
       else => unicode.nfc("a{char}b")
+    }
+  }
+}
+
+test "only spaces, soft hyphens, direction marks and what's removed make an empty comment" {
+  for code in 0..=0x10ffff {
+    char = Char.of(u32(code)) else continue
+    is_empty = "{char}".is_blank()
+      or code is 0x00..=0x1f | 0x7f..=0x9f
+      or code is 0xad | 0x61c | 0x200e | 0x200f | 0x202a..=0x202e | 0x2066..=0x2069
+    if is_empty {
+      expect tidy("{char}") fails error.Error(_)
+    } else {
+      expect tidy("{char}") == unicode.nfc("{char}")
     }
   }
 }
