@@ -12,7 +12,8 @@ fn members(texts: [Text]) -> List<Member> {
     day = Date { year: 2027, month: 1, day: 1 + index }
     origin = Origin { office: "Office {index}", district: "North", language: "l{index}", day }
     text = texts[index]
-    Member { comment: Comment { id: "id-{text}", origin, text, promised: none }, blur: :everything }
+    comment = Comment { id: "id-{text}", origin, text, promised: none }
+    Member { comment, blur: :district_month }
   })
 }
 

@@ -1,5 +1,6 @@
 // Decides which comments may leave, and with which labels. It uses no files and no clock, so a
-// comment's age can't matter.
+// comment's age only matters to whether its quarter or year is closed.
+import time { Date }
 import ./labels { Blur, Labels, Origin }
 
 // The fewest comments that may share a combination of labels.
@@ -47,13 +48,20 @@ pub spec fn keeps_promises(members: [Member]) -> Bool {
   }
 }
 
+// No member has a quarter or a year that isn't closed.
+pub spec fn only_widens_closed(members: [Member], through: Date?) -> Bool {
+  every member in members { member.labels().period.may_be_shown(through) }
+}
+
 // How many of the comments would have these labels under this blur.
 spec fn group_size(comments: [Comment], blur: Blur, shown: Labels) -> Int {
   comments.count(comment => comment.origin.labels(blur) == shown)
 }
 
-spec fn has_no_crowd(comments: [Comment], blur: Blur, crowd_size: Int) -> Bool {
-  every shown: Labels { group_size(comments, blur, shown) < crowd_size }
+spec fn has_no_crowd(comments: [Comment], blur: Blur, crowd_size: Int, through: Date?) -> Bool {
+  every shown: Labels {
+    shown.period.is_too_wide(through) or group_size(comments, blur, shown) < crowd_size
+  }
 }
 
 // How many times the plan has this comment, whether it leaves or stays.
@@ -73,9 +81,11 @@ spec fn Plan.passed_over(self, blur: Blur, shown: Labels) -> Int {
   )
 }
 
-// Tries each blur in turn, from the sharpest, on the comments that have no crowd yet.
-pub fn plan(waiting: [Comment], crowd_size: CrowdSize) -> Plan {
+// Tries each blur in turn, from the sharpest, on the comments that have no crowd yet. `through` is
+// the last day that a closed quarter or year may have, or none if labels aren't to be widened.
+pub fn plan(waiting: [Comment], crowd_size: CrowdSize, through: Date?) -> Plan {
   claim nobody_stands_out(result.leaving, crowd_size)
+  claim only_widens_closed(result.leaving, through)
 
   // No comment is lost, repeated, changed or made up.
   claim every comment: Comment {
@@ -86,27 +96,34 @@ pub fn plan(waiting: [Comment], crowd_size: CrowdSize) -> Plan {
   claim every id: Text { result.uses_of(id) == waiting.count(other => other.id == id) }
 
   // No crowd is kept waiting, and none is blurred when an earlier blur would have done.
-  claim every blur: Blur, shown: Labels { result.passed_over(blur, shown) < crowd_size }
+  claim every blur: Blur, shown: Labels {
+    shown.period.is_too_wide(through) or result.passed_over(blur, shown) < crowd_size
+  }
 
   var planned = Plan { leaving: [], staying: copy waiting }
   for done, blur in Blur.all {
     invariant every member in planned.leaving { Int(member.blur) < done }
     invariant every tried: Blur, shown: Labels {
-      if Int(tried) < done { planned.passed_over(tried, shown) < crowd_size }
+      if Int(tried) < done and not shown.period.is_too_wide(through) {
+        planned.passed_over(tried, shown) < crowd_size
+      }
     }
 
-    planned.gather(blur, crowd_size)
+    if blur.is_wide() and through is none { continue }  // It could find no crowd.
+    planned.gather(blur, crowd_size, through)
   }
 
   proof ids_follow_comments(planned, waiting)
   planned
 }
 
-// Moves every group that's large enough under this blur from `staying` to `leaving`.
-fn Plan.gather(edit self, blur: Blur, crowd_size: CrowdSize) {
+// Moves every group that's large enough under this blur from `staying` to `leaving`, unless its
+// quarter or year isn't closed.
+fn Plan.gather(edit self, blur: Blur, crowd_size: CrowdSize, through: Date?) {
+  claim if only_widens_closed(old @leaving, through) { only_widens_closed(@leaving, through) }
   claim if nobody_stands_out(old @leaving, crowd_size) { nobody_stands_out(@leaving, crowd_size) }
   claim every comment: Comment { @copies_of(comment) == (old self).copies_of(comment) }
-  claim has_no_crowd(@staying, blur, crowd_size)
+  claim has_no_crowd(@staying, blur, crowd_size, through)
   claim every member in @leaving { member.blur == blur or (old @leaving).has(member) }
   claim every earlier: Blur, shown: Labels {
     if Int(earlier) < Int(blur) {
@@ -115,13 +132,16 @@ fn Plan.gather(edit self, blur: Blur, crowd_size: CrowdSize) {
   }
 
   sizes = group_sizes(@staying, blur)
-  crowded = @staying.filter(comment => sizes[comment.origin.labels(blur)] >= crowd_size)
-  @staying.retain(comment => sizes[comment.origin.labels(blur)] < crowd_size)
+  crowded =
+    @staying.filter(comment => may_leave(comment.origin.labels(blur), sizes, crowd_size, through))
+
+  @staying.retain(comment => not may_leave(comment.origin.labels(blur), sizes, crowd_size, through))
   joining = crowded.map(comment => Member { comment, blur })
 
   // A group moves whole, so each of its members brings the whole of its crowd along.
   prove every shown: Labels {
-    if group_size(old @staying, blur, shown) >= crowd_size {
+    if group_size(old @staying, blur, shown) >= crowd_size
+        and not shown.period.is_too_wide(through) {
       joining.count(member => member.labels() == shown) == group_size(old @staying, blur, shown)
     }
   }
@@ -129,6 +149,15 @@ fn Plan.gather(edit self, blur: Blur, crowd_size: CrowdSize) {
   prove nobody_stands_out(joining, crowd_size)
   proof crowds_join(@leaving, joining, crowd_size)
   @leaving.append(joining)
+}
+
+fn may_leave(
+  shown: Labels,
+  sizes: Map<Labels, Int>,
+  crowd_size: CrowdSize,
+  through: Date?,
+) -> Bool {
+  sizes[shown] >= crowd_size and not shown.period.is_too_wide(through)
 }
 
 fn group_sizes(comments: [Comment], blur: Blur) -> Map<Labels, Int> {

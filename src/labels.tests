@@ -4,20 +4,29 @@ fn sample() -> Origin {
 }
 
 test "a heading shows each label, sharp or blurred" {
-  expect sample().labels(:nothing).heading()
+  expect sample().labels(:office_language_day).heading()
     == "Office: Elm Street\nLanguage: so\nDay: 2027-01-09\n"
-  expect sample().labels(:everything).heading()
+  expect sample().labels(:district_month).heading()
     == "District: North\nLanguage: (withheld)\nMonth: 2027-01\n"
+  expect sample().labels(:office_language_quarter).heading()
+    == "Office: Elm Street\nLanguage: so\nQuarter: 2027-Q1\n"
+  expect sample().labels(:year).heading() == "Place: (withheld)\nLanguage: (withheld)\nYear: 2027\n"
+}
+
+test "a year has four digits, as it does in a day" {
+  origin = Origin { ..sample(), day: Date { year: 27, month: 12, day: 31 } }
+  expect origin.labels(:office_quarter).heading().ends_with("Quarter: 0027-Q4\n")
+  expect origin.labels(:year).heading().ends_with("Year: 0027\n")
 }
 
 test "each blur gives a different heading, even if an office is named after its district" {
   origin = Origin { ..sample(), office: "North" }
-  expect Set.of(Blur.all.map(blur => origin.labels(blur).heading())).size == 8
+  expect Set.of(Blur.all.map(blur => origin.labels(blur).heading())).size == 18
 }
 
 test "the same month of another year is another month" {
   next_year = Origin { ..sample(), day: Date { year: 2028, month: 1, day: 9 } }
-  expect next_year.labels(:everything) != sample().labels(:everything)
+  expect next_year.labels(:district_month) != sample().labels(:district_month)
 }
 
 test "a name can't add a line to a heading, or pass for another" {

@@ -52,12 +52,12 @@ fn use_turn(turn: Turn, crowd_size: CrowdSize) -> Outcome {
   claim before waiting.read_all(_) { finish_claim returned _ and make_claim never called }
 
   // The one new batch is what the plan chose from those comments.
-  claim before crowds.plan(comments, size) {
+  claim before crowds.plan(comments, size, _) {
     size == crowd_size and any waiting.read_all(_) returned found { comments == found.comments }
   }
 
   // Nothing is planned while any comment was promised more, even one that would have stayed.
-  claim before crowds.plan(comments, size) {
+  claim before crowds.plan(comments, size, _) {
     every comment in comments { comment.may_leave_among(size) }
   }
 
@@ -88,7 +88,7 @@ fn use_turn(turn: Turn, crowd_size: CrowdSize) -> Outcome {
     fail error.other("a waiting comment was promised a crowd of {promised}: correct the settings")
   }
 
-  plan = crowds.plan(found.comments, crowd_size)
+  plan = crowds.plan(found.comments, crowd_size, through: none)
   if not plan.leaving.is_empty() {
     make_claim(turn, plan.leaving) catch e {
       discard_unfinished(turn) catch _ {}  // The next release tries again, and `e` says more.
