@@ -24,6 +24,11 @@ claim before batch.write(_, members) {
 // And whatever those settings are, no crowd is smaller than one of its members was promised.
 claim before batch.write(_, members) { crowds.keeps_promises(members) }
 
+// And it has no quarter or year that the command line didn't close.
+claim before batch.write(_, members) {
+  any closed_through(_) returned through { crowds.only_widens_closed(members, through) }
+}
+
 // No other code changes a file, so the claims on these three cover every change.
 claim never uses files except [files.read, box.set_up, drop, release.run]
 
@@ -48,15 +53,19 @@ data Drop {
 
 data Release {
   wait: Duration = 1m,  // how long to wait for another release to end
-}
+  widen: Bool,          // also form crowds by quarters and years that are over
+  through: Date?,       // the last day of those quarters and years, if that isn't yesterday
+} where widen or through is none, "--through needs --widen"
 
 Command is cli.Cli
-Release is cli.Cli
+Release is cli.Cli { through as "--through YYYY-MM-DD" }
 Setup is cli.Cli { crowd as "--crowd N", offices as "--office OFFICE=DISTRICT" }
 
 Drop is cli.Cli {
   office as "--office OFFICE", language as "--language CODE", date as "--date YYYY-MM-DD"
 }
+
+fn local_today() -> Date { zone.local(system.time_zone()).to_local(Clock.now()).date }
 
 fn set_up(folder: Path, options: Setup) -> u8 {
   districts = Map.of_pairs(options.offices)
@@ -120,13 +129,42 @@ fn drop(folder: Path, options: Drop) -> u8 {
   office = options.office
   district = settings.districts.get(office) else fail error.other("this box has no office {office}")
   typed = io.read_stdin()
-  day = options.date else zone.local(system.time_zone()).to_local(Clock.now()).date
+  day = options.date else local_today()
   waiting.add(folder, Origin { office, district, language, day }, typed, settings.crowd_size)
   0
 }
 
+// The last day that a closed quarter or year may have, or none if labels aren't to be widened.
+fn closed_through(options: Release) -> Date? {
+  claim if succeeds { (result is not none) == options.widen }
+  claim if succeeds { options.through is none or result == options.through }
+
+  // That day is over in the releaser's time zone, and it's yesterday unless another was given.
+  claim if succeeds and result is some(last) {
+    any zone.local(rules) returned here {
+      system.time_zone returned rules
+        and any Clock.now returned now {
+          last < here.to_local(now).date
+            and (options.through is not none or here.to_local(now).date.plus_days(-1) == last)
+        }
+    }
+  }
+
+  if not options.widen { return none }
+  today = local_today()
+  last = options.through else today.plus_days(-1) else panic("the clock is before the year 1")
+  if last >= today {
+    fail cli.invalid("crowds", "--through has to be before today, {today}")
+  }
+
+  last
+}
+
 fn release_crowds(folder: Path, options: Release) -> u8 {
-  outcome = release.run(folder, options.wait) catch turn.Busy {} {
+  claim before release.run(_, _, through) { closed_through(options) returned through }
+
+  through = closed_through(options) catch cli.Error(e) { return cli.report(e) }
+  outcome = release.run(folder, options.wait, through) catch turn.Busy {} {
     return io.report(3, "crowds: another release is still running")
   }
 

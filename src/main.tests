@@ -119,6 +119,12 @@ test "a dropped comment is kept with its district and promise, through a power l
   })
 }
 
+// Sets the machine's clock to a time such as 2027-01-31T23:30:00Z.
+fn set_clock(text: Str) {
+  moment = time.parse(text) else panic("that isn't a time")
+  move_clock(moment - Moment.from_ms(checkpoint().at))
+}
+
 test "a drop with no date is labeled with the kiosk's day, on either side of midnight"
     with scenarios {
   (zone_rule, offset) = each(("UTC", "Z"), ("EAST-5:45", "+05:45"), ("WEST8", "-08:00"))
@@ -130,8 +136,7 @@ test "a drop with no date is labeled with the kiosk's day, on either side of mid
   )
   scenarios.run(main, autostart: false, settings: ["TZ={zone_rule}"], () => {
     expect run_command(setup) == CommandResult {}
-    moment = time.parse("{day}T{time_of_day}{offset}") else panic("that isn't a time")
-    move_clock(moment - Moment.from_ms(checkpoint().at))
+    set_clock("{day}T{time_of_day}{offset}")
     for _ in 0..2 {
       expect run_command("drop box --office Elm --language en", input: "a") == CommandResult {}
     }
@@ -862,5 +867,133 @@ test "however little room there is, a command works or leaves the box as it was"
       expect files_in("box") == before
       expect main_host().edit_disk(disk => disk.free_bytes) == free_bytes
     }
+  })
+}
+
+// Runs a scene early in 2027, with a box of 13 comments from several quarters and years.
+fn with_old_comments(scene: fn()) {
+  with_box(() => {
+    set_clock("2027-01-09T12:00:00Z")
+    origins = [
+      ("Elm", "en", "2025-05-06"),
+      ("Elm", "en", "2025-05-06"),
+      ("Elm", "so", "2025-01-01"),
+      ("Elm", "so", "2025-03-31"),
+      ("Elm", "vi", "2025-07-01"),
+      ("Oak", "am", "2025-09-30"),
+      ("Pier", "es", "2025-03-31"),
+      ("Pier", "es", "2025-04-01"),
+      ("Oak", "en", "2024-02-29"),
+      ("Pier", "en", "2024-12-31"),
+      ("Oak", "en", "2025-12-31"),
+      ("Elm", "en", "2999-01-05"),
+      ("Elm", "en", "2999-02-05"),
+    ]
+
+    for index, (office, language, day) in origins {
+      drop_comment("{index + 1}", office, language, day)
+    }
+
+    scene()
+  })
+}
+
+test "a release that widens puts all of its crowds in one batch" with scenarios {
+  with_old_comments(() => {
+    result = run_command("release box --widen")
+    batch = files_in("box/released").keys()[0].split('/').list()[2]
+    expect result
+      == CommandResult { stdout: "released 10 comments in {batch}\n3 comments waiting\n" }
+    expect files_in("box/released/{batch}").values().sorted() == [
+      "District: North\nLanguage: (withheld)\nQuarter: 2025-Q3\n\n5\n",
+      "District: North\nLanguage: (withheld)\nQuarter: 2025-Q3\n\n6\n",
+      "Office: Elm\nLanguage: en\nDay: 2025-05-06\n\n1\n",
+      "Office: Elm\nLanguage: en\nDay: 2025-05-06\n\n2\n",
+      "Office: Elm\nLanguage: so\nQuarter: 2025-Q1\n\n3\n",
+      "Office: Elm\nLanguage: so\nQuarter: 2025-Q1\n\n4\n",
+      "Office: Pier\nLanguage: es\nYear: 2025\n\n7\n",
+      "Office: Pier\nLanguage: es\nYear: 2025\n\n8\n",
+      "Place: (withheld)\nLanguage: en\nYear: 2024\n\n10\n",
+      "Place: (withheld)\nLanguage: en\nYear: 2024\n\n9\n",
+    ]
+  })
+}
+
+test "only --widen widens, and no further than --through" with scenarios {
+  with_old_comments(() => {
+    expect run_command("release box").exit_code == 0 and collect_batches() == ["1", "2"]
+    expect run_command("release box --widen --through 2025-09-29").exit_code == 0
+    expect collect_batches() == ["10", "3", "4", "9"]
+    expect run_command("release box --widen --through 2025-09-30").exit_code == 0
+    expect collect_batches() == ["5", "6"]
+  })
+}
+
+test "wider labels need the box's crowd size, and are refused over a promise" with scenarios {
+  with_old_comments(() => {
+    command = "release box --widen --through 2025-12-30"
+    edit_settings(3)
+    expect run_command(command) == CommandResult { stdout: "13 comments waiting\n" }
+    drop_comment("promised more")
+    edit_settings(2)
+    expect run_command(command) == promise_refusal(3) and released().is_empty()
+  })
+}
+
+test "a comment that's dropped late into a closed period needs a crowd of its own" with scenarios {
+  with_old_comments(() => {
+    expect run_command("release box --widen").exit_code == 0 and collect_batches().size == 10
+    drop_comment("a", day: "2024-03-01")
+    expect run_command("release box --widen") == CommandResult { stdout: "4 comments waiting\n" }
+    drop_comment("b", day: "2024-03-01")
+    expect run_command("release box --widen").exit_code == 0
+    heading = "Office: Elm\nLanguage: en\nDay: 2024-03-01\n"
+    expect released() == ["{heading}\na\n", "{heading}\nb\n"]
+  })
+}
+
+test "--through is refused without --widen, or unless its day is over" with scenarios {
+  with_old_comments(() => {
+    (options, message) = each(
+      ("--through 2025-12-31", "--through needs --widen"),
+      ("--widen --through 2027-01-09", "--through has to be before today, 2027-01-09"),
+      ("--widen --through 2999-12-31", "--through has to be before today, 2027-01-09"),
+      ("--widen --through 2025-02-30", "--through"),
+    )
+    before = files_in("box")
+    result = run_command("release box {options}")
+    expect result.exit_code == 2 and result.stdout == "" and result.stderr.contains(message)
+    expect files_in("box") == before
+  })
+}
+
+test "a quarter closes at the releaser's midnight" with scenarios {
+  // In the last zone the clocks go forward on 31 March, which is 23 hours long.
+  (zone_rule, offset) = each(
+    ("UTC", "Z"),
+    ("EAST-5:45", "+05:45"),
+    ("WEST8", "-08:00"),
+    ("CET-1CEST,M3.5.0,M10.5.0/3", "+02:00"),
+  )
+  command = each("release box --widen", "release box --widen --through 2024-03-31")
+  scenarios.run(main, autostart: false, settings: ["TZ={zone_rule}"], () => {
+    expect run_command(setup) == CommandResult {}
+    for day in ["2024-01-01", "2024-03-31"] { drop_comment("a", day: day) }
+    set_clock("2024-03-31T23:59:59{offset}")
+    expect run_command(command).exit_code == if command.contains("--through") { 2 } else { 0 }
+    expect released().is_empty()
+    set_clock("2024-04-01T00:00:00{offset}")
+    expect run_command(command).exit_code == 0
+    labeled = "Office: Elm\nLanguage: en\nQuarter: 2024-Q1\n\na\n"
+    expect released() == [labeled, labeled]
+  })
+}
+
+test "only a release that widens needs to know its time zone" with scenarios {
+  scenarios.run(main, autostart: false, settings: ["TZ=No/Where"], () => {
+    expect run_command(setup) == CommandResult {}
+    for text in ["a", "b"] { drop_comment(text) }
+    expect run_command("release box --widen").exit_code == 1 and released().is_empty()
+    expect run_command("release box").exit_code == 0 and released().size == 2
   })
 }

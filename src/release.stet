@@ -10,6 +10,7 @@ import file_changes
 import file_details
 import io
 import json { Json }
+import time { Date }
 import ./batch
 import ./box
 import ./crowds { CrowdSize, Member }
@@ -25,7 +26,8 @@ pub data Delivery { batch_name: Text, size: Size }
 // `problems` has a line for each file that was left alone because it isn't a comment.
 pub data Outcome { deliveries: List<Delivery>, still_waiting: Size, problems: List<Text> }
 
-pub fn run(folder: Path, wait: Duration) -> Outcome {
+// Labels are widened to the quarters and years that end by `through`, if there's one.
+pub fn run(folder: Path, wait: Duration, through: Date?) -> Outcome {
   // The lock is taken once, and nothing is changed except while it's held.
   claim Turn.begin.calls.size <= 1
   claim never uses files except [files.read, Turn.begin, use_turn]
@@ -34,8 +36,8 @@ pub fn run(folder: Path, wait: Duration) -> Outcome {
   claim before Turn.begin(locked, _) { locked == folder and box.check_private(folder) returned _ }
 
   // It uses this box's crowd size, and doesn't succeed without having had its turn.
-  claim before use_turn(turn, crowd_size) {
-    turn.folder == folder and any box.read_settings(from) returned settings {
+  claim before use_turn(turn, crowd_size, last) {
+    turn.folder == folder and last == through and any box.read_settings(from) returned settings {
       from == folder and crowd_size == settings.crowd_size
     }
   }
@@ -44,16 +46,18 @@ pub fn run(folder: Path, wait: Duration) -> Outcome {
 
   crowd_size = box.read_settings(folder).crowd_size
   box.check_private(folder)
-  use_turn(Turn.begin(folder, wait), crowd_size)
+  use_turn(Turn.begin(folder, wait), crowd_size, through)
 }
 
-fn use_turn(turn: Turn, crowd_size: CrowdSize) -> Outcome {
+fn use_turn(turn: Turn, crowd_size: CrowdSize, through: Date?) -> Outcome {
   // Comments are only read after any earlier claim is finished.
   claim before waiting.read_all(_) { finish_claim returned _ and make_claim never called }
 
   // The one new batch is what the plan chose from those comments.
-  claim before crowds.plan(comments, size, _) {
-    size == crowd_size and any waiting.read_all(_) returned found { comments == found.comments }
+  claim before crowds.plan(comments, size, last) {
+    size == crowd_size
+      and last == through
+      and any waiting.read_all(_) returned found { comments == found.comments }
   }
 
   // Nothing is planned while any comment was promised more, even one that would have stayed.
@@ -88,7 +92,7 @@ fn use_turn(turn: Turn, crowd_size: CrowdSize) -> Outcome {
     fail error.other("a waiting comment was promised a crowd of {promised}: correct the settings")
   }
 
-  plan = crowds.plan(found.comments, crowd_size, through: none)
+  plan = crowds.plan(found.comments, crowd_size, through)
   if not plan.leaving.is_empty() {
     make_claim(turn, plan.leaving) catch e {
       discard_unfinished(turn) catch _ {}  // The next release tries again, and `e` says more.
