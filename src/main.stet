@@ -29,8 +29,8 @@ claim before batch.write(_, members) {
   any closed_through(_) returned through { crowds.only_widens_closed(members, through) }
 }
 
-// No other code changes a file, so the claims on these three cover every change.
-claim never uses files except [files.read, box.set_up, drop, release.run]
+// No other code changes a file, so the claims on these four cover every change.
+claim never uses files except [files.read, box.set_up, drop, release.run, release.preview]
 
 // Collects comments from kiosks, and releases them only in crowds.
 type Command =
@@ -55,6 +55,7 @@ data Release {
   wait: Duration = 1m,  // how long to wait for another release to end
   widen: Bool,          // also form crowds by quarters and years that are over
   through: Date?,       // the last day of those quarters and years, if that isn't yesterday
+  dry_run: Bool,        // only list the crowds that would leave, which isn't for staff to see
 } where widen or through is none, "--through needs --widen"
 
 Command is cli.Cli
@@ -161,27 +162,45 @@ fn closed_through(options: Release) -> Date? {
 }
 
 fn release_crowds(folder: Path, options: Release) -> u8 {
-  claim before release.run(_, _, through) { closed_through(options) returned through }
-
-  through = closed_through(options) catch cli.Error(e) { return cli.report(e) }
-  outcome = release.run(folder, options.wait, through) catch turn.Busy {} {
-    return io.report(3, "crowds: another release is still running")
+  // A dry run never releases, and is given just what the release would be.
+  claim if options.dry_run { release.run never called }
+  claim never uses files except [files.read, release.run, release.preview]
+  claim before release.run(from, _, through) {
+    from == folder and closed_through(options) returned through
   }
 
+  claim before release.preview(from, _, through) {
+    from == folder and closed_through(options) returned through
+  }
+
+  through = closed_through(options) catch cli.Error(e) { return cli.report(e) }
+  if options.dry_run {
+    preview = release.preview(folder, options.wait, through)
+    for line in preview.listing.lines() { Console.print(line) }
+    return report_skipped(preview.problems)
+  }
+
+  outcome = release.run(folder, options.wait, through)
   for delivery in outcome.deliveries {
     Console.print("released {delivery.size} comments in {delivery.batch_name}")
   }
 
   Console.print("{outcome.still_waiting.with_noun("comment", "comments")} waiting")
-  for problem in outcome.problems { Log.line("crowds: skipped: {system.unquoted_line(problem)}") }
-  if outcome.problems.is_empty() { 0 } else { 1 }
+  report_skipped(outcome.problems)
+}
+
+fn report_skipped(problems: [Text]) -> u8 {
+  for problem in problems { Log.line("crowds: skipped: {system.unquoted_line(problem)}") }
+  if problems.is_empty() { 0 } else { 1 }
 }
 
 fn run(command: Command) -> u8 {
   match command {
     :setup(folder, options) => set_up(folder.path(), options)
     :drop(folder, options) => drop(folder.path(), options)
-    :release(folder, options) => release_crowds(folder.path(), options)
+    :release(folder, options) => release_crowds(folder.path(), options) catch turn.Busy {} {
+      io.report(3, "crowds: another release is still running")
+    }
   }
 }
 

@@ -335,11 +335,12 @@ fn mode_of(path: Path) -> Int? {
   main_host().run_function(() => file_details.metadata(path, follow: false)?.mode)
 }
 
-// Expects a drop and a release to be refused, and to change no file.
+// Expects a drop and a release, even a dry run, to be refused, and to change no file.
 fn expect_both_refused(message: Str) {
   before = files_in("box")
   expect run_command("drop box --office Elm --language en", input: "c") == refusal(message)
   expect run_command("release box") == refusal(message)
+  expect run_command("release box --dry-run") == refusal(message)
   expect files_in("box") == before
 }
 
@@ -961,7 +962,7 @@ test "--through is refused without --widen, or unless its day is over" with scen
       ("--widen --through 2025-02-30", "--through"),
     )
     before = files_in("box")
-    result = run_command("release box {options}")
+    result = run_command("release box {options}{each("", " --dry-run")}")
     expect result.exit_code == 2 and result.stdout == "" and result.stderr.contains(message)
     expect files_in("box") == before
   })
@@ -995,5 +996,93 @@ test "only a release that widens needs to know its time zone" with scenarios {
     for text in ["a", "b"] { drop_comment(text) }
     expect run_command("release box --widen").exit_code == 1 and released().is_empty()
     expect run_command("release box").exit_code == 0 and released().size == 2
+  })
+}
+
+// The details of everything on the machine. Times of access are left out, since looking changes
+// them.
+fn whole_disk() -> Map<Text, unix.Metadata> {
+  main_host().run_function(() => Map.of(io.walk(".", _ => true), entry => {
+    details = file_details.metadata(entry.path, follow: false) else panic("it's missing")
+    (copy entry.name, unix.Metadata { ..details, accessed: details.modified })
+  }))
+}
+
+// Does a dry run, which has to leave every file and folder as it was.
+fn dry_run(options: Str = "") -> CommandResult {
+  before = (whole_disk(), files_in("box"))
+  wait(1m)
+  result = run_command("release box {options} --dry-run")
+  expect (whole_disk(), files_in("box")) == before
+  result
+}
+
+test "a dry run lists each crowd that would leave, and the totals" with scenarios {
+  with_old_comments(() => {
+    day = "2\tOffice: Elm\tLanguage: en\tDay: 2025-05-06\n"
+    first = "2\tOffice: Elm\tLanguage: so\tQuarter: 2025-Q1\n"
+    third = "2\tDistrict: North\tLanguage: (withheld)\tQuarter: 2025-Q3\n"
+    year = "2\tOffice: Pier\tLanguage: es\tYear: 2025\n"
+    anywhere = "2\tPlace: (withheld)\tLanguage: en\tYear: 2024\n"
+    (options, stdout) = each(
+      ("", "{day}2 would leave, 11 would wait\n"),
+      ("--widen --through 2025-09-29", "{day}{first}{anywhere}6 would leave, 7 would wait\n"),
+      (
+        "--widen --through 2025-09-30",
+        "{third}{day}{first}{anywhere}8 would leave, 5 would wait\n",
+      ),
+      ("--widen", "{third}{day}{first}{year}{anywhere}10 would leave, 3 would wait\n"),
+    )
+    expect dry_run(options) == CommandResult { stdout }
+  })
+}
+
+test "a dry run reports skipped files, and is refused, as a release is" with scenarios {
+  with_box(() => {
+    drop_comment("a")
+    write_file("box/holding/waiting/stray", "")
+    stderr = "crowds: skipped: \"box/holding/waiting/stray\" wasn't made by drop\n"
+    expect dry_run()
+      == CommandResult { exit_code: 1, stdout: "0 would leave, 1 would wait\n", stderr }
+    edit_settings(3)
+    drop_comment("b")
+    edit_settings(2)
+    expect dry_run() == promise_refusal(3)
+  })
+}
+
+test "a dry run waits its turn" with scenarios {
+  with_box(() => {
+    drop_two_crowds()
+    (_, hasty) = sim.pause_at_file_operation(
+      40,
+      1m,
+      () => run_command("release box"),
+      _ => run_command("release box --dry-run --wait 1s"),
+    )
+
+    expect hasty
+      == CommandResult { exit_code: 3, stderr: "crowds: another release is still running\n" }
+  })
+}
+
+test "a dry run that races a release sees the box before it or after it" with scenarios {
+  with_box(() => {
+    drop_two_crowds()
+    before = dry_run()
+    commands = ["release box --dry-run", "release box"]
+    first = each(0, 1)
+    (paused, meanwhile) = sim.pause_at_file_operation(
+      each(1..=most_operations),
+      1s,
+      () => run_command(commands[first]),
+      _ => run_command(commands[1 - first]),
+    )
+
+    other = meanwhile else run_command(commands[1 - first])
+    expect paused.exit_code == 0 and other.exit_code == 0
+    listed = if first == 0 { paused } else { other }
+    expect listed == before or listed == CommandResult { stdout: "0 would leave, 1 would wait\n" }
+    expect collect_batches() == ["a", "b", "c", "d"]
   })
 }

@@ -13,7 +13,8 @@ import json { Json }
 import time { Date }
 import ./batch
 import ./box
-import ./crowds { CrowdSize, Member }
+import ./crowds { Comment, CrowdSize, Member, Plan }
+import ./listing { Listing }
 import ./turn { Turn }
 import ./waiting
 
@@ -25,6 +26,7 @@ pub data Delivery { batch_name: Text, size: Size }
 
 // `problems` has a line for each file that was left alone because it isn't a comment.
 pub data Outcome { deliveries: List<Delivery>, still_waiting: Size, problems: List<Text> }
+pub data Preview { listing: Listing, problems: List<Text> }
 
 // Labels are widened to the quarters and years that end by `through`, if there's one.
 pub fn run(folder: Path, wait: Duration, through: Date?) -> Outcome {
@@ -88,11 +90,7 @@ fn use_turn(turn: Turn, crowd_size: CrowdSize, through: Date?) -> Outcome {
   discard_unfinished(turn)
 
   found = waiting.read_all(turn)
-  if crowds.largest_promise(found.comments) is some(promised) and promised > crowd_size {
-    fail error.other("a waiting comment was promised a crowd of {promised}: correct the settings")
-  }
-
-  plan = crowds.plan(found.comments, crowd_size, through)
+  plan = plan_or_refuse(found.comments, crowd_size, through)
   if not plan.leaving.is_empty() {
     make_claim(turn, plan.leaving) catch e {
       discard_unfinished(turn) catch _ {}  // The next release tries again, and `e` says more.
@@ -103,6 +101,47 @@ fn use_turn(turn: Turn, crowd_size: CrowdSize, through: Date?) -> Outcome {
   }
 
   Outcome { deliveries, still_waiting: plan.staying.size, problems: found.problems }
+}
+
+fn plan_or_refuse(comments: [Comment], crowd_size: CrowdSize, through: Date?) -> Plan {
+  if crowds.largest_promise(comments) is some(promised) and promised > crowd_size {
+    fail error.other("a waiting comment was promised a crowd of {promised}: correct the settings")
+  }
+
+  crowds.plan(comments, crowd_size, through)
+}
+
+// Finds what `run` would put in its new batch.
+pub fn preview(folder: Path, wait: Duration, through: Date?) -> Preview {
+  // It changes nothing. Taking the lock of a folder makes no file.
+  claim never uses files except [files.read, Turn.begin]
+
+  // It's refused where a release would be, and waits its turn.
+  claim before Turn.begin(locked, _) { locked == folder and box.check_private(folder) returned _ }
+  claim before crowds.plan(comments, size, _) {
+    every comment in comments { comment.may_leave_among(size) }
+  }
+
+  // It lists the plan that a release would make for the comments that it read.
+  claim before crowds.plan(comments, size, last) {
+    last == through
+      and (any box.read_settings(from) returned settings {
+        from == folder and size == settings.crowd_size
+      })
+      and any waiting.read_all(turn) returned found {
+        turn.folder == folder and comments == found.comments
+      }
+  }
+
+  claim if succeeds {
+    any crowds.plan returned plan { result.listing.describes(plan) }
+  }
+
+  crowd_size = box.read_settings(folder).crowd_size
+  box.check_private(folder)
+  found = waiting.read_all(Turn.begin(folder, wait))
+  plan = plan_or_refuse(found.comments, crowd_size, through)
+  Preview { listing: Listing.of(plan), problems: found.problems }
 }
 
 // Removes any draft, and what killed drops have left. It spares the drops that are still running.
