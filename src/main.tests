@@ -642,9 +642,8 @@ test "whatever fails in a release, staff get one whole batch, once" with scenari
 }
 
 // Kills a release just before its nth file operation. Returns false if it had already ended.
-fn kill_release_at(operation: Int) -> Bool {
-  (_, killed) =
-    sim.pause_at_file_operation(operation, 1m, () => run_command("release box"), _ => kill())
+fn kill_release_at(operation: Int, command: Str = "release box") -> Bool {
+  (_, killed) = sim.pause_at_file_operation(operation, 1m, () => run_command(command), _ => kill())
   killed is not none
 }
 
@@ -1084,5 +1083,89 @@ test "a dry run that races a release sees the box before it or after it" with sc
     listed = if first == 0 { paused } else { other }
     expect listed == before or listed == CommandResult { stdout: "0 would leave, 1 would wait\n" }
     expect collect_batches() == ["a", "b", "c", "d"]
+  })
+}
+
+const undelivered = "crowds: a batch is still to be delivered, and isn't listed\n"
+
+fn has_claimed_batch() -> Bool { not files_in("box/holding/claim/batch").is_empty() }
+
+test "wherever a release was killed, a dry run lists just what the next one will add"
+    with scenarios {
+  with_box(() => {
+    set_clock("2028-06-01T12:00:00Z")
+    drop_comment("a", day: "2027-01-09")
+    drop_comment("b", day: "2027-02-09")
+    operation = each(1..=most_operations)
+    was_killed = kill_release_at(operation, "release box --widen")
+    if operation == most_operations { expect not was_killed }  // So no point was left out.
+    if each(false, true) { power_loss() }
+
+    // This would join the other two, unless they've been claimed.
+    drop_comment("c", day: "2027-03-09")
+    is_taken = has_claimed_batch() or not released().is_empty()
+    crowd = "3\tOffice: Elm\tLanguage: en\tQuarter: 2027-Q1\n3 would leave, 0 would wait\n"
+    expect dry_run("--widen") == CommandResult {
+      stdout: if is_taken { "0 would leave, 1 would wait\n" } else { crowd },
+      stderr: if has_claimed_batch() { undelivered } else { "" },
+    }
+
+    expect run_command("release box --widen").exit_code == 0
+    expect collect_batches().join("") == if is_taken { "ab" } else { "abc" }
+  })
+}
+
+// Leaves a and b in a claimed batch. Their originals are still waiting, and it returns their paths.
+fn claim_without_removing() -> List<Text> {
+  for text in ["a", "b"] { drop_comment(text) }
+  originals = files_in("box/holding/waiting")
+  main_host().run_function(() => io.remove("box/released"))
+  expect run_command("release box").exit_code == 1 and has_claimed_batch()
+  main_host().run_function(() => io.make_folders("box/released"))
+  for path, contents in originals { write_file(path, contents) }
+  originals.keys()
+}
+
+test "like a release, a dry run doesn't mind a claimed comment's promise or file" with scenarios {
+  with_box(() => {
+    path = claim_without_removing()[0]
+    saved = read_file(path) else panic("it's missing")
+    write_file(path, each("damaged", saved.replace(`"promised":2`, `"promised":9`)))
+    expect dry_run()
+      == CommandResult { stdout: "0 would leave, 0 would wait\n", stderr: undelivered }
+    expect run_command("release box").exit_code == 0 and collect_batches() == ["a", "b"]
+  })
+}
+
+test "a dry run that's refused over a promise still tells of a claimed batch" with scenarios {
+  with_box(() => {
+    _ = claim_without_removing()
+    edit_settings(3)
+    drop_comment("c")
+    edit_settings(2)
+    refused = promise_refusal(3)
+    expect dry_run() == CommandResult { ..refused, stderr: undelivered + refused.stderr }
+  })
+}
+
+test "a dry run fails on a damaged claim, as a release does" with scenarios {
+  with_box(() => {
+    _ = claim_without_removing()
+    write_file("box/holding/claim/manifest.json", "damaged")
+    result = dry_run()
+    expect result.exit_code == 1 and result == run_command("release box")
+  })
+}
+
+test "whatever fails in a dry run, it changes nothing and gives no wrong totals" with scenarios {
+  with_box(() => {
+    _ = claim_without_removing()
+    drop_two_crowds()
+    power_loss()
+    expected = dry_run()
+    before = files_in("box")
+    result = simulate(() => run_command("release box --dry-run"))
+    expect result.exit_code != 0 or result.stdout == expected.stdout
+    expect files_in("box") == before
   })
 }

@@ -52,14 +52,16 @@ pub fn run(folder: Path, wait: Duration, through: Date?) -> Outcome {
 }
 
 fn use_turn(turn: Turn, crowd_size: CrowdSize, through: Date?) -> Outcome {
-  // Comments are only read after any earlier claim is finished.
-  claim before waiting.read_all(_) { finish_claim returned _ and make_claim never called }
+  // Comments are only read after any earlier claim is finished, so none is left out as claimed.
+  claim before waiting.read_all(_, claimed) {
+    finish_claim returned _ and make_claim never called and claimed.is_empty()
+  }
 
   // The one new batch is what the plan chose from those comments.
   claim before crowds.plan(comments, size, last) {
     size == crowd_size
       and last == through
-      and any waiting.read_all(_) returned found { comments == found.comments }
+      and any waiting.read_all(_, _) returned found { comments == found.comments }
   }
 
   // Nothing is planned while any comment was promised more, even one that would have stayed.
@@ -89,7 +91,7 @@ fn use_turn(turn: Turn, crowd_size: CrowdSize, through: Date?) -> Outcome {
   if finish_claim(turn) is some(inherited) { deliveries.push(inherited) }
   discard_unfinished(turn)
 
-  found = waiting.read_all(turn)
+  found = waiting.read_all(turn, claimed: Set())
   plan = plan_or_refuse(found.comments, crowd_size, through)
   if not plan.leaving.is_empty() {
     make_claim(turn, plan.leaving) catch e {
@@ -122,15 +124,17 @@ pub fn preview(folder: Path, wait: Duration, through: Date?) -> Preview {
     every comment in comments { comment.may_leave_among(size) }
   }
 
-  // It lists the plan that a release would make for the comments that it read.
+  // It lists the plan that a release would make for the comments that no batch has claimed.
+  claim before waiting.read_all(turn, claimed) {
+    turn.folder == folder and any claimed_ids(_) returned ids { claimed == ids }
+  }
+
   claim before crowds.plan(comments, size, last) {
     last == through
       and (any box.read_settings(from) returned settings {
         from == folder and size == settings.crowd_size
       })
-      and any waiting.read_all(turn) returned found {
-        turn.folder == folder and comments == found.comments
-      }
+      and any waiting.read_all(_, _) returned found { comments == found.comments }
   }
 
   claim if succeeds {
@@ -139,9 +143,30 @@ pub fn preview(folder: Path, wait: Duration, through: Date?) -> Preview {
 
   crowd_size = box.read_settings(folder).crowd_size
   box.check_private(folder)
-  found = waiting.read_all(Turn.begin(folder, wait))
+  turn = Turn.begin(folder, wait)
+  claimed = claimed_ids(turn)
+  if not claimed.is_empty() {
+    Log.line("crowds: a batch is still to be delivered, and isn't listed")
+  }
+
+  found = waiting.read_all(turn, claimed)
   plan = plan_or_refuse(found.comments, crowd_size, through)
   Preview { listing: Listing.of(plan), problems: found.problems }
+}
+
+// The comments that `finish_claim` would remove. Some or all of their files may still be waiting.
+fn claimed_ids(turn: Turn) -> Set<Text> {
+  claim if succeeds {
+    (result.is_empty() and io.exists(batch_in(box.claimed(turn.folder))) returned false)
+      or any read_manifest(path) returned listed {
+        path == manifest_in(box.claimed(turn.folder))
+          and every id: Text { result.has(id) == listed.ids.has(id) }
+      }
+  }
+
+  claimed = box.claimed(turn.folder)
+  if not io.exists(batch_in(claimed)) { return Set() }
+  Set.of(read_manifest(manifest_in(claimed)).ids)
 }
 
 // Removes any draft, and what killed drops have left. It spares the drops that are still running.

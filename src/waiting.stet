@@ -94,26 +94,32 @@ expect tidy("\u{feff} one\r\n\r\n  two\rthree\r\n") == "one\n\n  two\nthree"
 pub data Found { comments: List<Comment>, problems: List<Text> }
 
 // A file that isn't a comment doesn't hold back the rest. But one that can't be read does, since it
-// may be a good comment, whose crowd would otherwise leave without it.
-pub fn read_all(turn: Turn) -> Found {
+// may be a good comment, whose crowd would otherwise leave without it. The files that `claimed`
+// names are already in a batch, and aren't read.
+pub fn read_all(turn: Turn, claimed: Set<Text>) -> Found {
   // Each comment was read from the file that its id names.
   claim if succeeds {
     every comment in result.comments { read_comment(turn.folder, comment.id) returned comment }
   }
 
-  // No file is read twice, and none is passed over unless it's unfinished or isn't a comment.
+  claim if succeeds {
+    every comment in result.comments { not claimed.has(comment.id) }
+  }
+
+  // No file is read twice, and none is passed over unless it's claimed, is unfinished or isn't a
+  // comment.
   claim if succeeds {
     any io.list_names(folder) returned names {
-      folder == box.waiting(turn.folder) and accounts_for(result.comments, names)
+      folder == box.waiting(turn.folder) and accounts_for(result.comments, names, claimed)
     }
   }
 
   var found = Found { comments: [], problems: [] }
   names = io.list_names(box.waiting(turn.folder))
   for done, name in names {
-    invariant accounts_for(found.comments, names[..done])
+    invariant accounts_for(found.comments, names[..done], claimed)
 
-    if file_trees.is_unfinished(name) { continue }
+    if claimed.has(name) or file_trees.is_unfinished(name) { continue }
     comment = read_comment(turn.folder, name) catch error.Error(e) {
       found.problems.push("{e}")
       continue
@@ -125,13 +131,14 @@ pub fn read_all(turn: Turn) -> Found {
   found
 }
 
-// Each name gave at most one comment, and one that gave none was unfinished or was set aside.
-spec fn accounts_for(comments: [Comment], names: [Text]) -> Bool {
+// Each name gave at most one comment, and one that gave none was claimed, unfinished or set aside.
+spec fn accounts_for(comments: [Comment], names: [Text], claimed: Set<Text>) -> Bool {
   (every id: Text {
     comments.count(comment => comment.id == id) <= names.count(name => name == id)
   })
     and every name in names {
       comments.any(comment => comment.id == name)
+        or claimed.has(name)
         or file_trees.is_unfinished(name)
         or read_comment(name: name) failed error.Error(_)
     }
