@@ -1169,3 +1169,34 @@ test "whatever fails in a dry run, it changes nothing and gives no wrong totals"
     expect files_in("box") == before
   })
 }
+
+table Office | title: Str {
+  elm        | "Elm"
+  oak        | "Oak"
+  pier       | "Pier"
+}
+
+type Tongue = en | so | vi
+
+// `month` counts from January 2025, and the clock will be in May 2026.
+data Card { office: Office, tongue: Tongue, month: MonthNumber }
+type MonthNumber = Int where 0 <= it < 24
+type Cards = List<Card> where it.size <= 14
+
+test "a release makes exactly the crowds that its dry run listed" (cards: Cards) with scenarios {
+  options = each("", "--widen", "--widen --through 2025-09-30")
+  with_box(() => {
+    set_clock("2026-05-01T12:00:00Z")
+    for card in cards {
+      day = "{2025 + card.month / 12}-{(1 + card.month % 12).zero_pad(2)}-15"
+      drop_comment("a", card.office.title, card.tongue.name, day)
+    }
+
+    listed = dry_run(options)
+    expect run_command("release box {options}").exit_code == 0
+    made = released_crowds().map(((_, heading), texts) => (heading.replace("\n", "\t"), texts.size))
+    lines = made.sorted().map(((heading, size)) => "{size}\t{heading}\n").join("")
+    totals = "{released().size} would leave, {files_in("box/holding/waiting").size} would wait\n"
+    expect listed == CommandResult { stdout: lines + totals }
+  })
+}
