@@ -146,6 +146,11 @@ fn Plan.gather(edit self, blur: Blur, crowd_size: CrowdSize, through: Date?) {
     }
   }
 
+  prove every member in joining {
+    group_size(old @staying, blur, member.labels()) >= crowd_size
+      and not member.labels().period.is_too_wide(through)
+  }
+
   prove nobody_stands_out(joining, crowd_size)
   proof crowds_join(@leaving, joining, crowd_size)
   @leaving.append(joining)
