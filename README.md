@@ -3,7 +3,8 @@
 Collects comments from kiosks, and releases them to staff only in shuffled batches where every
 combination of office, language and date is shared by at least a chosen number of comments. Where a
 group would be too small, a day is blurred to its month, an office to its district, or a language is
-withheld. A comment that still has no crowd keeps waiting.
+withheld. A comment that still has no crowd keeps waiting, and can be given wider labels once its
+quarter or year is over.
 
 ## Running it
 Build it with `stet release -o out/crowds`, and put out/crowds on your PATH. Then:
@@ -53,6 +54,49 @@ No other account but root may own the box or write in it, since it could swap in
 size. Every command checks that. The same goes for the folders above the box, unless they're sticky
 like /tmp, and **those aren't checked**.
 
+## Wider labels and dry runs
+`release --widen` first does what any release does. It then tries these steps in order, each on the
+comments that still have no crowd:
+
+| Steps | Date shown | Place and language shown, in order |
+|-|-|-|
+| 1 to 4 | closed quarter | office and language; district and language; office alone; district alone |
+| 5 to 8 | closed year | the same four |
+| 9, 10 | closed year | language alone; neither |
+
+Their headings have `Quarter: 2025-Q3` or `Year: 2025` in place of the day, and in the last two
+steps `Place: (withheld)` in place of the office. Years are never joined. A calendar quarter or year
+is closed if its last day is on or before the `--through` day. That's yesterday in the releaser's
+time zone, unless you give an earlier one. Today or a later day is refused.
+
+A release can't be undone, so `--dry-run` shows what it would put in its new batch, and changes
+nothing. Each crowd gets a line with its size and its three labels, with tabs between:
+
+    2	District: North	Language: (withheld)	Quarter: 2025-Q3
+    2	Office: Elm	Language: en	Day: 2025-05-06
+    4 would leave, 3 would wait
+
+**A dry run's output isn't for staff.** It tells of comments that are still waiting, and comparing
+two runs, or a run and a later batch, can show where and when one was written.
+
+A dry run waits its turn, is refused and reports skipped files as a release does. If a killed
+release has left a batch to be delivered, it says so on standard error, and counts none of those
+comments. It doesn't find out whether there's room to write a batch.
+
+### A weekly routine
+This leaves two weeks to type in paper cards, by `drop --date`, before their period is closed:
+
+    through=$(date -d '14 days ago' +%F)
+    crowds release box --widen --through "$through" --dry-run
+
+Read the list, and if you're content with it:
+
+    crowds release box --widen --through "$through"
+
+Give both the same day, so that midnight can't close a period between them. A comment that's dropped
+between them can still change the crowds. A card that's typed in later is treated like any other
+comment, but those that have already left can't be its crowd.
+
 ## What it can't hide
 - A comment's own words, and the language that they're written in.
 - Any joiners, soft hyphens or direction marks among those words. They stay, so a kiosk that adds
@@ -80,7 +124,19 @@ like /tmp, and **those aren't checked**.
 - With no `--date`, the day that's saved is the clock's, in the kiosk's time zone. Working out a
   zone's days is left to Stet's library.
 - The plan for a release puts each comment that was read either in the batch or back to wait, once
-  and unchanged. No group that's large enough is left waiting, or passed over for a later blur.
+  and unchanged. No group that's large enough is left waiting, or passed over for a later blur,
+  unless it needs a quarter or a year that isn't closed.
+- A batch has a quarter or a year only with `--widen`, and only if none of its days comes after the
+  `--through` day. That day is before the clock's day in the releaser's time zone, and is the one
+  just before it by default.
+
+**A dry run**
+- It never starts a release, and does nothing to any file but read it and take the box's lock.
+- It makes a release's checks of the folders before it takes the lock, and plans nothing if a
+  comment that it read was promised more than the settings give.
+- It plans as a release does, with the same crowd size and `--through` day, for the waiting comments
+  that a claimed batch doesn't list. Its listing has each of that plan's crowds with its size, the
+  two totals, and no other labels. Printing that listing is only tested.
 
 **Each comment once**
 - A drop that exits with 0 has saved its comment, and none saves it twice.
@@ -114,16 +170,21 @@ also take it that nothing else changes box/holding.
 - That those steps add up to one release of each comment, across runs that race or die, and that
   staff never see part of a batch. The tests kill a release at every file operation, simulate power
   cuts and disk errors, and race real processes while killing them.
+- That a release makes the crowds that its dry run listed, even after an earlier one was killed.
+  Also a dry run's lines, their order, its messages and its exit codes.
+- The exact order of the blurs, which is compared with two slow models.
 - That a drop, or a release with nothing to deliver, changes no name, size or time of change that
   staff can see.
 - That every order is as likely, that a released name owes nothing to a waiting one, and the files'
   times and permissions.
 - That a command that runs out of room gives back what it took.
-- The tidying of a comment's text. The tests try every character, and compare NFC with Python's.
+- The tidying of a comment's text, and what counts as blank. The tests try every character, and
+  compare NFC with Python's.
 - The wording of a heading.
 - Where the box's folders are, and that a good drop or release is accepted.
 - That a release that's refused over a promise names the largest, and keeps every waiting comment.
 - Setup, including its closing of open folders and its check of promises, and the command line.
-- Size. The tests release 20,000 comments. By hand, 300,000 took under a minute and 300 MB.
+- Size. The tests release 20,000 comments. By hand, 300,000 took under a minute and 300 MB, with
+  or without `--widen`, and a dry run of them took 3 s.
 
 NOTES.md has the open questions and the smaller rules.

@@ -54,7 +54,7 @@ data Drop {
 data Release {
   wait: Duration = 1m,  // how long to wait for another release to end
   widen: Bool,          // also form crowds by quarters and years that are over
-  through: Date?,       // the last day of those quarters and years, if that isn't yesterday
+  through: Date?,       // the day that they have to end by, if that isn't yesterday
   dry_run: Bool,        // only list the crowds that would leave, which isn't for staff to see
 } where widen or through is none, "--through needs --widen"
 
