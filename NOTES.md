@@ -1,7 +1,13 @@
 # Notes
 
 ## Open questions
-None.
+- **Whose folder gets the comments of an office that has moved to another district?** For now it's
+  the district that the office had when they were dropped, as in a `District:` heading. A crowd with
+  comments from both sides of the move lies at the top of the batch. So if the move falls within a
+  crowd's day, month, quarter or year, staff who know of it can tell which side the whole crowd is
+  on, which is more than rule 5 means them to know. The box keeps no record of moves, so a release
+  can't tell when that's so. Going by the office's present district would hide it, but would give a
+  manager comments from before the office was theirs.
 
 ## Rules that must always hold
 1. I'm never alone: in my batch, at least the chosen number of comments have exactly my labels.
@@ -20,7 +26,11 @@ None.
 7. The same words reach staff as the same bytes from any kiosk, with no control character but tab
    and newline. (Comments that an older program saved are delivered as they are.)
 8. A dry run changes nothing, and the same release straight after it makes exactly the crowds that
-   it listed. It never shows my words, or my labels if I would wait.
+   it listed, and the folders with their numbers of files. It never shows my words, or my labels if
+   I would wait.
+9. A district's folder has only comments from that district's offices. By rules 1 and 5, it has all
+   of my crowd or none of it, and I'm in no folder if my place is withheld.
+10. With or without `--by-district`, the same comments leave, with the same headings.
 
 ## Other rules
 - The crowd size is at least 2, and is fixed when the box is made. A later setup may add offices or
@@ -71,6 +81,12 @@ None.
   others, even if that strands a rare language. Comments that have left don't count toward a later
   crowd.
 - A release makes at most one new batch, with all of its crowds shuffled together.
+- With `--by-district`, a crowd lies at the top of the batch if its place is withheld, if its
+  comments were dropped in more than one district, or if its district's name has a slash, begins
+  with a dot or is longer than 255 bytes. Every other crowd is in its district's folder.
+- A district's folder has the batch's own permissions, so any of the staff can read it. A release
+  fails, and keeps its comments, on a disk that refuses a folder's name or takes two names for one.
+- A claimed batch is delivered as it was laid out, whatever options the next release has.
 - A power cut after a batch appears, but before the disk has saved that, takes it back. It then
   comes again, with the same names and contents.
 - A release needs room for a second copy of its comments. Without that it fails, and gives back the
