@@ -4,7 +4,8 @@ import file_details
 import io
 import system { FileTime }
 import ./crowds { Member }
-import ./labels { Labels }
+import ./labels { Labels, Name }
+import ./layout { Layout }
 import ./waiting { random_name }
 
 // The start of 2000 in UTC. Unlike 1970, it survives a copy to a zip file or a FAT disk.
@@ -13,14 +14,14 @@ const uniform_seconds = 946_684_800
 // A file's name, and the position of its member in the list that was given.
 data Slot { name: Text, index: Size }
 
-// Makes `folder`, with a file for each member. It syncs nothing.
-pub fn write(folder: Path, members: [Member]) {
+// Makes `folder`, with a file for each member where the layout puts its crowd. It syncs nothing.
+pub fn write(folder: Path, members: [Member], layout: Layout) {
   // The files are made in the order of one shuffle, and no member is left out. So what can't be
   // set, such as an inode's number or its birth time, tells no more than the name does.
   claim before write_file(path, labels, text) {
     last shuffle(members.size) returned slots
       and slots.get(write_file.calls.size) is some(slot)
-      and path == file_in(folder, slot)
+      and path == file_in(folder, layout.folder_of(labels), slot)
       and members.get(slot.index) is some(member)
       and labels == member.labels()
       and text == member.comment.text
@@ -31,23 +32,41 @@ pub fn write(folder: Path, members: [Member]) {
     write_file.calls.size == members.size and write_file never failed
   }
 
-  // Only the folder is touched apart from that, so the files' times of change follow the names too.
-  claim before file_details.make_folder(made, _, _) { made == folder }
-  claim before finish_folder(finished) { finished == folder }
+  // Only the folders are touched apart from that, so the files' times of change follow the names
+  // too.
+  claim before file_details.make_folder(made, _, _) { is_folder_of(made, folder, layout) }
+  claim before finish_folder(finished) { is_folder_of(finished, folder, layout) }
   claim never uses files except [file_details.make_folder, write_file, finish_folder]
 
+  districts = layout.names()
   file_details.make_folder(folder, 0o700, durable: false)
-  for slot in shuffle(members.size) {
-    member = members[slot.index]
-    write_file(file_in(folder, slot), member.labels(), member.comment.text)
+  for name in districts {
+    file_details.make_folder(folder_in(folder, name), 0o700, durable: false)
   }
 
+  for slot in shuffle(members.size) {
+    member = members[slot.index]
+    shown = member.labels()
+    write_file(file_in(folder, layout.folder_of(shown), slot), shown, member.comment.text)
+  }
+
+  for name in districts { finish_folder(folder_in(folder, name)) }
   finish_folder(folder)
+}
+
+// Whether the path is the batch's own folder, or that of one of its crowds.
+spec fn is_folder_of(path: Path, batch: Path, layout: Layout) -> Bool {
+  path == batch or any _, name in layout.folders { path == folder_in(batch, name) }
 }
 
 fn finish_folder(folder: Path) { make_uniform(folder, 0o755) }
 
-fn file_in(folder: Path, slot: Slot) -> Path { "{folder}/{slot.name}" }
+fn folder_in(batch: Path, district: Name) -> Path { "{batch}/{district}" }
+
+fn file_in(batch: Path, district: Name?, slot: Slot) -> Path {
+  name = district else return "{batch}/{slot.name}"
+  "{folder_in(batch, name)}/{slot.name}"
+}
 
 // Gives each member a random name, and puts them in the order of those names. It's only told how
 // many there are, and can't read a file or the clock, so neither can depend on a comment.

@@ -10,6 +10,9 @@ pub data Layout { folders: Map<Labels, Name> }
 
 pub fn Layout.folder_of(self, shown: Labels) -> Name? { @folders.get(shown) }
 
+// The name of each folder, once.
+pub fn Layout.names(self) -> List<Name> { Set.of(@folders.values()).keys().sorted() }
+
 // Whether `name` is the folder for the members that have these labels.
 spec fn belongs_in(members: [Member], shown: Labels, name: Name) -> Bool {
   shown.place != :withheld

@@ -15,19 +15,22 @@ import ./turn
 import ./waiting
 
 // Whatever command writes a batch, it's made of crowds of the size that the box's settings give.
-claim before batch.write(_, members) {
+claim before batch.write(_, members, _) {
   any box.read_settings(_) returned settings {
     crowds.nobody_stands_out(members, settings.crowd_size)
   }
 }
 
 // And whatever those settings are, no crowd is smaller than one of its members was promised.
-claim before batch.write(_, members) { crowds.keeps_promises(members) }
+claim before batch.write(_, members, _) { crowds.keeps_promises(members) }
 
 // And it has no quarter or year that the command line didn't close.
-claim before batch.write(_, members) {
+claim before batch.write(_, members, _) {
   any closed_through(_) returned through { crowds.only_widens_closed(members, through) }
 }
+
+// And no folder has a comment from another district, or gives away a place that was withheld.
+claim before batch.write(_, members, layout) { layout.misplaces_nobody(members) }
 
 // No other code changes a file, so the claims on these four cover every change.
 claim never uses files except [files.read, box.set_up, drop, release.run, release.preview]
@@ -55,6 +58,7 @@ data Release {
   wait: Duration = 1m,  // how long to wait for another release to end
   widen: Bool,          // also form crowds by quarters and years that are over
   through: Date?,       // the day that they have to end by, if that isn't yesterday
+  by_district: Bool,    // sort the batch into a folder for each district
   dry_run: Bool,        // only list the crowds that would leave, which isn't for staff to see
 } where widen or through is none, "--through needs --widen"
 
@@ -165,8 +169,10 @@ fn release_crowds(folder: Path, options: Release) -> u8 {
   // A dry run never releases, and is given just what the release would be.
   claim if options.dry_run { release.run never called }
   claim never uses files except [files.read, release.run, release.preview]
-  claim before release.run(from, _, through) {
-    from == folder and closed_through(options) returned through
+  claim before release.run(from, _, through, by_district) {
+    from == folder
+      and closed_through(options) returned through
+      and by_district == options.by_district
   }
 
   claim before release.preview(from, _, through) {
@@ -180,7 +186,7 @@ fn release_crowds(folder: Path, options: Release) -> u8 {
     return report_skipped(preview.problems)
   }
 
-  outcome = release.run(folder, options.wait, through)
+  outcome = release.run(folder, options.wait, through, options.by_district)
   for delivery in outcome.deliveries {
     Console.print("released {delivery.size} comments in {delivery.batch_name}")
   }

@@ -11,6 +11,7 @@ import server/scenarios {
 }
 
 const setup = "setup box --crowd 2 --office Elm=North --office Oak=North --office Pier=South"
+const by_district = "release box --by-district"
 const settings_path = "box/holding/settings.json"
 
 fn on_new_machine(scene: fn()) { scenarios.run(main, autostart: false, scene) }
@@ -588,7 +589,7 @@ test "a waiting comment keeps its district when its office moves" with scenarios
   })
 }
 
-// The texts that staff have been given, by their batch and their heading.
+// The texts that staff have been given, by their folder and their heading.
 fn released_crowds() -> Map<(Text, Text), List<Text>> {
   var found = Map<(Text, Text), List<Text>>()
   for path, contents in files_in("box/released") {
@@ -599,8 +600,8 @@ fn released_crowds() -> Map<(Text, Text), List<Text>> {
   found
 }
 
-// Moves every batch out of the box, as staff may, and returns the comments' texts. Each batch has
-// to be made of crowds by itself.
+// Moves every batch out of the box, as staff may, and returns the comments' texts. Each batch,
+// and each folder in one, has to be made of crowds by itself.
 fn collect_batches() -> List<Text> {
   collected = released_crowds().values()
   expect collected.all(crowd => crowd.size >= 2)
@@ -857,8 +858,12 @@ const ample_bytes = 600
 test "however little room there is, a command works or leaves the box as it was" with scenarios {
   with_box(() => {
     drop_two_crowds()
-    command =
-      each("release box", "drop box --office Elm --language en", "{setup} --office Bay=West")
+    command = each(
+      "release box",
+      by_district,
+      "drop box --office Elm --language en",
+      "{setup} --office Bay=West",
+    )
     free_bytes = 10 * each(0..=ample_bytes / 10)
     before = files_in("box")
     main_host().edit_disk(disk => disk.free_bytes = free_bytes)
@@ -1198,5 +1203,114 @@ test "a release makes exactly the crowds that its dry run listed" (cards: Cards)
     lines = made.sorted().map(((heading, size)) => "{size}\t{heading}\n").join("")
     totals = "{released().size} would leave, {files_in("box/holding/waiting").size} would wait\n"
     expect listed == CommandResult { stdout: lines + totals }
+  })
+}
+
+// The rest of a path after box/released/BATCH/.
+fn within_batch(path: Str) -> Text { path.split('/').list()[3..].join("/") }
+
+// Where each comment lies in its batch, as in "North/a", or "/a" at the top.
+fn places() -> List<Text> {
+  found = files_in("box/released")
+    .map((path, contents) => { "{within_batch(path.cut_last('/').0)}/{contents.lines()[4]}" })
+
+  found.sorted()
+}
+
+// The folders in staff's batches, even any that are empty.
+fn district_folders() -> List<Text> {
+  folders = seen_by_staff().filter((path, details) => {
+    path.starts_with("box/released/") and path.count("/") > 2 and details.kind is :folder
+  })
+
+  folders.keys().map(path => within_batch(path)).sorted()
+}
+
+test "--by-district sorts a batch, and changes neither its files nor its report" with scenarios {
+  with_old_comments(() => {
+    originals = files_in("box/holding/waiting")
+    expect run_command("release box --widen").exit_code == 0 and district_folders().is_empty()
+    unsorted = released()
+    _ = collect_batches()
+    for path, contents in originals { write_file(path, contents) }
+    result = run_command("{by_district} --widen --through 2025-12-31 --wait 5s")
+    batch = files_in("box/released").keys()[0].split('/').list()[2]
+    expect result
+      == CommandResult { stdout: "released 10 comments in {batch}\n3 comments waiting\n" }
+    expect released() == unsorted and district_folders() == ["North", "South"]
+
+    // The place of 9 and 10 is withheld.
+    expect places().join(" ")
+      == "/10 /9 North/1 North/2 North/3 North/4 North/5 North/6 South/7 South/8"
+  })
+}
+
+test "a district whose comments all wait gets no folder" with scenarios {
+  with_box(() => {
+    drop_comment("alone", office: "Pier")
+    expect run_command(by_district) == CommandResult { stdout: "1 comment waiting\n" }
+    expect seen_by_staff().count((path, _) => path.starts_with("box")) == 3
+    for text in ["a", "b"] { drop_comment(text) }
+    expect run_command(by_district).exit_code == 0 and district_folders() == ["North"]
+  })
+}
+
+test "an office's move doesn't split its crowd, or take it to the new district" with scenarios {
+  with_box(() => {
+    for text in ["a", "b"] { drop_comment(text, office: "Oak") }
+    for text in ["c", "d"] { drop_comment(text, office: "Oak", language: "so") }
+    expect run_command("setup box --crowd 2 --office Oak=South") == CommandResult {}
+    late = each(1, 2)
+    for _ in 0..late { drop_comment("e", office: "Oak") }
+    expect run_command(by_district).exit_code == 0 and district_folders() == ["North"]
+    expect places().join(" ") == "/a /b {"/e ".repeat(late)}North/c North/d"
+  })
+}
+
+test "whatever fails in a release by district, staff get one whole batch, once" with scenarios {
+  with_box(() => {
+    drop_two_crowds()
+    result = simulate(() => run_command(by_district))
+    expect places().join(" ") == "North/a North/b North/c North/d"
+      or (released().is_empty() and district_folders().is_empty() and result.exit_code != 0)
+    early = collect_batches()
+    expect early + recover() == ["a", "b", "c", "d"]
+  })
+}
+
+test "a claimed batch is delivered as it was laid out, whatever the next release's options"
+    with scenarios {
+  with_box(() => {
+    for text in ["a", "b"] { drop_comment(text) }
+    (first, next) = each((by_district, "release box"), ("release box", by_district))
+    operation = each(1..=most_operations)
+    was_killed = kill_release_at(operation, first)
+    if operation == most_operations { expect not was_killed }  // So no point was left out.
+    if each(false, true) { power_loss() }
+    writer = if has_claimed_batch() or not released().is_empty() { first } else { next }
+    expect run_command(next).exit_code == 0
+    folder = if writer == by_district { "North" } else { "" }
+    expect places() == ["{folder}/a", "{folder}/b"]
+    expect district_folders().join(" ") == folder and files_in("box/holding").size == 1
+  })
+}
+
+test "releases with and without --by-district race, and one of them lays out the batch"
+    with scenarios {
+  with_box(() => {
+    for text in ["a", "b"] { drop_comment(text) }
+    commands = [by_district, "release box"]
+    first = each(0, 1)
+    (paused, meanwhile) = sim.pause_at_file_operation(
+      each(1..=most_operations),
+      1s,
+      () => run_command(commands[first]),
+      _ => run_command(commands[1 - first]),
+    )
+
+    other = meanwhile else run_command(commands[1 - first])
+    expect paused.exit_code == 0 and other.exit_code == 0
+    winner = if paused.stdout.starts_with("released") { first } else { 1 - first }
+    expect places().join(" ") == ["North/a North/b", "/a /b"][winner]
   })
 }

@@ -14,6 +14,7 @@ import time { Date }
 import ./batch
 import ./box
 import ./crowds { Comment, CrowdSize, Member, Plan }
+import ./layout { Layout }
 import ./listing { Listing }
 import ./turn { Turn }
 import ./waiting
@@ -29,7 +30,7 @@ pub data Outcome { deliveries: List<Delivery>, still_waiting: Size, problems: Li
 pub data Preview { listing: Listing, problems: List<Text> }
 
 // Labels are widened to the quarters and years that end by `through`, if there's one.
-pub fn run(folder: Path, wait: Duration, through: Date?) -> Outcome {
+pub fn run(folder: Path, wait: Duration, through: Date?, by_district: Bool) -> Outcome {
   // The lock is taken once, and nothing is changed except while it's held.
   claim Turn.begin.calls.size <= 1
   claim never uses files except [files.read, Turn.begin, use_turn]
@@ -38,20 +39,23 @@ pub fn run(folder: Path, wait: Duration, through: Date?) -> Outcome {
   claim before Turn.begin(locked, _) { locked == folder and box.check_private(folder) returned _ }
 
   // It uses this box's crowd size, and doesn't succeed without having had its turn.
-  claim before use_turn(turn, crowd_size, last) {
-    turn.folder == folder and last == through and any box.read_settings(from) returned settings {
-      from == folder and crowd_size == settings.crowd_size
-    }
+  claim before use_turn(turn, crowd_size, last, is_sorted) {
+    turn.folder == folder
+      and last == through
+      and is_sorted == by_district
+      and any box.read_settings(from) returned settings {
+        from == folder and crowd_size == settings.crowd_size
+      }
   }
 
   claim if succeeds { use_turn returned _ }
 
   crowd_size = box.read_settings(folder).crowd_size
   box.check_private(folder)
-  use_turn(Turn.begin(folder, wait), crowd_size, through)
+  use_turn(Turn.begin(folder, wait), crowd_size, through, by_district)
 }
 
-fn use_turn(turn: Turn, crowd_size: CrowdSize, through: Date?) -> Outcome {
+fn use_turn(turn: Turn, crowd_size: CrowdSize, through: Date?, by_district: Bool) -> Outcome {
   // Comments are only read after any earlier claim is finished, so none is left out as claimed.
   claim before waiting.read_all(_, claimed) {
     finish_claim returned _ and make_claim never called and claimed.is_empty()
@@ -69,9 +73,12 @@ fn use_turn(turn: Turn, crowd_size: CrowdSize, through: Date?) -> Outcome {
     every comment in comments { comment.may_leave_among(size) }
   }
 
-  claim before make_claim(_, members) {
+  claim before make_claim(_, members, _) {
     make_claim never called and any crowds.plan returned plan { members == plan.leaving }
   }
+
+  // The option only decides where they lie in the batch.
+  claim before make_claim(_, members, layout) { layout.is_for(members, by_district) }
 
   // If the plan chose anyone, a release only succeeds by delivering them.
   claim if succeeds {
@@ -94,7 +101,7 @@ fn use_turn(turn: Turn, crowd_size: CrowdSize, through: Date?) -> Outcome {
   found = waiting.read_all(turn, claimed: Set())
   plan = plan_or_refuse(found.comments, crowd_size, through)
   if not plan.leaving.is_empty() {
-    make_claim(turn, plan.leaving) catch e {
+    make_claim(turn, plan.leaving, Layout.of(plan.leaving, by_district)) catch e {
       discard_unfinished(turn) catch _ {}  // The next release tries again, and `e` says more.
       fail e
     }
@@ -191,12 +198,14 @@ spec fn lists_exactly(contents: [u8], batch_name: Text, members: [Member]) -> Bo
   json.spells(contents, Manifest { batch_name, ids: members.map(member => member.comment.id) })
 }
 
-fn make_claim(turn: Turn, members: [Member]) {
+fn make_claim(turn: Turn, members: [Member], layout: Layout) {
   // A claim lists exactly the comments that are in its batch. One that was left out would be
   // released again, and an extra one would be lost.
-  claim before batch.write(folder, written) {
+  claim before batch.write(folder, written, _) {
     folder == batch_in(box.draft(turn.folder)) and written == members and batch.write never called
   }
+
+  claim before batch.write(_, _, used) { identical(used, layout) }
 
   claim before io.save(path, contents, _) {
     path == manifest_in(box.draft(turn.folder))
@@ -225,7 +234,7 @@ fn make_claim(turn: Turn, members: [Member]) {
 
   draft = box.draft(turn.folder)
   file_details.make_folder(draft, 0o700, durable: false)
-  batch.write(batch_in(draft), members)
+  batch.write(batch_in(draft), members, layout)
   manifest = Manifest {
     batch_name: new_batch_name(),
     ids: members.map(member => member.comment.id),
