@@ -9,7 +9,7 @@ test "lines are sorted by the bytes after the size" {
   })
 
   rest = "Language: (withheld)\tYear: 2027"
-  expect Listing { sizes, would_leave: 1024, would_wait: 1 }.lines() == [
+  expect Listing { sizes, folders: Map(), would_leave: 1024, would_wait: 1 }.lines() == [
     "9\tOffice: Elm\t{rest}",
     "10\tOffice: Elm Street\t{rest}",
     "1000\tOffice: Oak\t{rest}",
@@ -19,4 +19,24 @@ test "lines are sorted by the bytes after the size" {
   ]
 }
 
-expect Listing.of(Plan { leaving: [], staying: [] }).lines() == ["0 would leave, 0 would wait"]
+expect Listing.of(Plan { leaving: [], staying: [] }, Layout { folders: Map() }).lines()
+  == ["0 would leave, 0 would wait"]
+
+test "folders are sorted by the bytes of their names" {
+  sizes: List<(Name, Int)> = [
+    ("Île", 2),
+    ("east", 3),
+    ("East Bay", 10),
+    ("West", 1000),
+    ("East", 9),
+  ]
+  listing = Listing { sizes: Map(), folders: Map.of_pairs(sizes), would_leave: 1024, would_wait: 1 }
+  expect listing.lines() == [
+    "9\tFolder: East",
+    "10\tFolder: East Bay",
+    "1000\tFolder: West",
+    "3\tFolder: east",
+    "2\tFolder: Île",
+    "1024 would leave, 1 would wait",
+  ]
+}

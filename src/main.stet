@@ -175,13 +175,15 @@ fn release_crowds(folder: Path, options: Release) -> u8 {
       and by_district == options.by_district
   }
 
-  claim before release.preview(from, _, through) {
-    from == folder and closed_through(options) returned through
+  claim before release.preview(from, _, through, by_district) {
+    from == folder
+      and closed_through(options) returned through
+      and by_district == options.by_district
   }
 
   through = closed_through(options) catch cli.Error(e) { return cli.report(e) }
   if options.dry_run {
-    preview = release.preview(folder, options.wait, through)
+    preview = release.preview(folder, options.wait, through, options.by_district)
     for line in preview.listing.lines() { Console.print(line) }
     return report_skipped(preview.problems)
   }

@@ -1314,3 +1314,140 @@ test "releases with and without --by-district race, and one of them lays out the
     expect places().join(" ") == ["North/a North/b", "/a /b"][winner]
   })
 }
+
+// Runs a scene early in 2027, with a box of 10 comments from four districts.
+fn with_four_districts(scene: fn()) {
+  with_box(() => {
+    set_clock("2027-01-09T12:00:00Z")
+    expect run_command("{setup} --office 'Quay=East Bay' --office Fen=West") == CommandResult {}
+    for text in ["1", "2"] { drop_comment(text, "Elm", "en", "2025-05-06") }
+    drop_comment("3", "Elm", "so", "2025-06-02")
+    drop_comment("4", "Oak", "so", "2025-06-02")
+    for text in ["5", "6", "7"] { drop_comment(text, "Pier", "en", "2025-05-06") }
+    drop_comment("8", "Quay", "es", "2025-07-01")
+    drop_comment("9", "Quay", "es", "2025-09-30")
+    drop_comment("10", "Fen", "vi", "2024-03-03")
+    scene()
+  })
+}
+
+test "a dry run lists the folders between the crowds and the totals" with scenarios {
+  with_four_districts(() => {
+    three = "2\tDistrict: North\tLanguage: so\tDay: 2025-06-02\n"
+      + "2\tOffice: Elm\tLanguage: en\tDay: 2025-05-06\n"
+      + "3\tOffice: Pier\tLanguage: en\tDay: 2025-05-06\n"
+    quay = "2\tOffice: Quay\tLanguage: es\tQuarter: 2025-Q3\n"
+    folders = "4\tFolder: North\n3\tFolder: South\n"
+    (options, stdout) = each(
+      ("--by-district", "{three}{folders}7 would leave, 3 would wait\n"),
+      ("", "{three}7 would leave, 3 would wait\n"),
+      (
+        "--by-district --widen --through 2025-09-30 --wait 5s",
+        "{three}{quay}2\tFolder: East Bay\n{folders}9 would leave, 1 would wait\n",
+      ),
+    )
+    expect dry_run(options) == CommandResult { stdout }
+  })
+}
+
+test "a district's comments aren't a crowd just for sharing a folder" with scenarios {
+  with_four_districts(() => {
+    edit_settings(4)
+    expect run_command(by_district) == CommandResult { stdout: "10 comments waiting\n" }
+    expect dry_run("--by-district") == CommandResult { stdout: "0 would leave, 10 would wait\n" }
+  })
+}
+
+test "only a name that may be a folder's is listed and made, exactly as it's spelled"
+    with scenarios {
+  longest = "x".repeat(255)
+  districts: List<Text> = [
+    "north",
+    "North",
+    "Île",
+    "Hill/Dale",
+    "..",
+    ".west",
+    longest,
+    "é".repeat(128),
+  ]
+  with_box(() => {
+    var stdout = ""
+    for index, district in districts {
+      office = "ABCDEFGH"[index..index + 1]
+      expect run_command("{setup} --office {office}={district}") == CommandResult {}
+      for _ in 0..2 { drop_comment(office, office, day: "2025-05-06") }
+      stdout.add("2\tOffice: {office}\tLanguage: en\tDay: 2025-05-06\n")
+    }
+
+    folders: List<Text> = ["North", "north", longest, "Île"]
+    for name in folders { stdout.add("2\tFolder: {name}\n") }
+    stdout.add("16 would leave, 0 would wait\n")
+    expect dry_run("--by-district") == CommandResult { stdout }
+    expect run_command(by_district).exit_code == 0 and district_folders() == folders
+    expect places().join(" ")
+      == "/D /D /E /E /F /F /H /H North/B North/B north/A north/A "
+        + "{longest}/G {longest}/G Île/C Île/C"
+  })
+}
+
+test "a dry run lists no folder of a batch that's already claimed" with scenarios {
+  with_box(() => {
+    _ = claim_without_removing()
+    for text in ["c", "d"] { drop_comment(text, office: "Pier") }
+    crowd = "2\tOffice: Pier\tLanguage: en\tDay: 2027-01-09\n"
+    stdout = "{crowd}2\tFolder: South\n2 would leave, 0 would wait\n"
+    expect dry_run("--by-district") == CommandResult { stdout, stderr: undelivered }
+    expect run_command(by_district).exit_code == 0
+    expect places() == ["/a", "/b", "South/c", "South/d"]
+  })
+}
+
+type CardNumber = Int where 0 <= it < 14
+
+test "whenever an office moves, the listed folders are made, and each has whole crowds of its own" (
+  cards: Cards,
+  moved_at: CardNumber,
+) with scenarios {
+  options = each("", "--widen")
+  with_box(() => {
+    set_clock("2027-01-09T12:00:00Z")
+
+    // Each comment's text is its office's district at the time.
+    for index, card in cards {
+      if index == moved_at {
+        expect run_command("setup box --crowd 2 --office Oak=South") == CommandResult {}
+      }
+
+      is_south = card.office == :pier or (card.office == :oak and index >= moved_at)
+      day = "2025-{(1 + card.month % 4).zero_pad(2)}-15"
+      drop_comment(
+        if is_south { "South" } else { "North" },
+        card.office.title,
+        card.tongue.name,
+        day,
+      )
+    }
+
+    originals = files_in("box/holding/waiting")
+    listed = dry_run("--by-district {options}").stdout.lines()
+    expect run_command("{by_district} {options}").exit_code == 0
+    made = district_folders().map(name => {
+      "{places().count(place => place.starts_with("{name}/"))}\tFolder: {name}"
+    })
+
+    expect listed.filter(line => line.contains("Folder: ")).map(line => "{line}") == made
+    found = released_crowds()
+    expect Set.of(found.map(((_, heading), _) => heading)).size == found.size
+    for (folder, heading), texts in found {
+      is_known = not heading.starts_with("Place: ") and texts.all(text => text == texts[0])
+      expect within_batch(folder) == if is_known { texts[0] } else { "" }
+    }
+
+    // The same comments leave without the option, with the same headings.
+    sorted = released()
+    _ = collect_batches()
+    for path, contents in originals { write_file(path, contents) }
+    expect run_command("release box {options}").exit_code == 0 and released() == sorted
+  })
+}

@@ -121,7 +121,7 @@ fn plan_or_refuse(comments: [Comment], crowd_size: CrowdSize, through: Date?) ->
 }
 
 // Finds what `run` would put in its new batch.
-pub fn preview(folder: Path, wait: Duration, through: Date?) -> Preview {
+pub fn preview(folder: Path, wait: Duration, through: Date?, by_district: Bool) -> Preview {
   // It changes nothing. Taking the lock of a folder makes no file.
   claim never uses files except [files.read, Turn.begin]
 
@@ -148,6 +148,15 @@ pub fn preview(folder: Path, wait: Duration, through: Date?) -> Preview {
     any crowds.plan returned plan { result.listing.describes(plan) }
   }
 
+  // And the folders that a release would put them in.
+  claim if succeeds {
+    any crowds.plan returned plan {
+      any Layout.of returned layout {
+        layout.is_for(plan.leaving, by_district) and result.listing.has_folders_of(plan, layout)
+      }
+    }
+  }
+
   crowd_size = box.read_settings(folder).crowd_size
   box.check_private(folder)
   turn = Turn.begin(folder, wait)
@@ -158,7 +167,8 @@ pub fn preview(folder: Path, wait: Duration, through: Date?) -> Preview {
 
   found = waiting.read_all(turn, claimed)
   plan = plan_or_refuse(found.comments, crowd_size, through)
-  Preview { listing: Listing.of(plan), problems: found.problems }
+  listing = Listing.of(plan, Layout.of(plan.leaving, by_district))
+  Preview { listing, problems: found.problems }
 }
 
 // The comments that `finish_claim` would remove. Some or all of their files may still be waiting.
