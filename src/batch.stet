@@ -10,6 +10,7 @@ import ./waiting { random_name }
 
 // The start of 2000 in UTC. Unlike 1970, it survives a copy to a zip file or a FAT disk.
 const uniform_seconds = 946_684_800
+const folder_mode = 0o755
 
 // A file's name, and the position of its member in the list that was given.
 data Slot { name: Text, index: Size }
@@ -35,12 +36,11 @@ pub fn write(folder: Path, members: [Member], layout: Layout) {
   // Only the folders are touched apart from that, so the files' times of change follow the names
   // too.
   claim before file_details.make_folder(made, _, _) { is_folder_of(made, folder, layout) }
-  claim before finish_folder(finished) { is_folder_of(finished, folder, layout) }
-  claim never uses files except [file_details.make_folder, write_file, finish_folder]
+  claim before finish_folders(finished, used) { finished == folder and identical(used, layout) }
+  claim never uses files except [file_details.make_folder, write_file, finish_folders]
 
-  districts = layout.names()
   file_details.make_folder(folder, 0o700, durable: false)
-  for name in districts {
+  for name in layout.names() {
     file_details.make_folder(folder_in(folder, name), 0o700, durable: false)
   }
 
@@ -50,16 +50,22 @@ pub fn write(folder: Path, members: [Member], layout: Layout) {
     write_file(file_in(folder, layout.folder_of(shown), slot), shown, member.comment.text)
   }
 
-  for name in districts { finish_folder(folder_in(folder, name)) }
-  finish_folder(folder)
+  finish_folders(folder, layout)
+}
+
+// Gives a batch's own folder, and those in it, the same permissions and times.
+pub fn finish_folders(batch: Path, layout: Layout) {
+  claim before make_uniform(changed, _) { is_folder_of(changed, batch, layout) }
+  claim never uses files except [make_uniform]
+
+  for name in layout.names() { make_uniform(folder_in(batch, name), folder_mode) }
+  make_uniform(batch, folder_mode)
 }
 
 // Whether the path is the batch's own folder, or that of one of its crowds.
 spec fn is_folder_of(path: Path, batch: Path, layout: Layout) -> Bool {
   path == batch or any _, name in layout.folders { path == folder_in(batch, name) }
 }
-
-fn finish_folder(folder: Path) { make_uniform(folder, 0o755) }
 
 fn folder_in(batch: Path, district: Name) -> Path { "{batch}/{district}" }
 

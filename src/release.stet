@@ -216,6 +216,9 @@ fn make_claim(turn: Turn, members: [Member], layout: Layout) {
   }
 
   claim before batch.write(_, _, used) { identical(used, layout) }
+  claim before batch.finish_folders(folder, used) {
+    folder == batch_in(box.draft(turn.folder)) and identical(used, layout)
+  }
 
   claim before io.save(path, contents, _) {
     path == manifest_in(box.draft(turn.folder))
@@ -239,6 +242,7 @@ fn make_claim(turn: Turn, members: [Member], layout: Layout) {
     batch.write,
     io.save,
     io.sync_tree,
+    batch.finish_folders,
     io.rename_new,
   ]
 
@@ -252,6 +256,9 @@ fn make_claim(turn: Turn, members: [Member], layout: Layout) {
 
   io.save(manifest_in(draft), json.encode(manifest), durable: false)
   io.sync_tree(draft)
+
+  // The sync lists some of the folders and not others, which leaves their times of access unequal.
+  if not layout.folders.is_empty() { batch.finish_folders(batch_in(draft), layout) }
   io.rename_new(draft, box.claimed(turn.folder))
 }
 

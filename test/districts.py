@@ -1,0 +1,96 @@
+#!/usr/bin/env python3
+"""Sorts a batch into folders on a real disk, and compares it with its dry run and an unsorted one.
+
+Arguments set how many comments there are, and how many districts besides those with odd names.
+"""
+import collections
+import json
+import os
+import random
+import subprocess
+import sys
+from pathlib import Path
+
+PROGRAM = os.environ["PROGRAM"]
+CROWD = 3
+COUNT, PLAIN = map(int, sys.argv[1:]) if len(sys.argv) > 1 else (4_000, 100)
+FOLDERS = ["North", "north", "East Bay", "\u00cele", "I\u0302le", "x" * 255, "\u00e9" * 127 + "e"]
+FOLDERS += ["-x", "~", "*", "a\\b", "C:", "CON", "St. Ann.", "a.txt", "manifest.json", "(withheld)"]
+NO_FOLDERS = ["Hill/Dale", "/", "../up", "North/", ".", "..", ".west", "x" * 256, "\u00e9" * 128]
+DISTRICTS = FOLDERS + NO_FOLDERS + [f"D{number}" for number in range(PLAIN)]
+
+
+def run(*arguments):
+    return subprocess.check_output([PROGRAM, *arguments], text=True, umask=0o077)
+
+
+def details(path):
+    stat = path.lstat()
+    return stat.st_mode, stat.st_gid, stat.st_mtime_ns, stat.st_atime_ns
+
+
+def release(box, origins, *options):
+    """Returns a dry run's lines, and the batch that then leaves. Each text is a position."""
+    run("setup", box, f"--crowd={CROWD}", "--office=O0=North")
+    for number, origin in enumerate(origins):
+        saved = json.dumps({"origin": origin, "text": str(number), "promised": CROWD})
+        Path(f"{box}/holding/waiting/{number:032x}.json").write_text(saved)
+    listed = run("release", box, "--widen", "--dry-run", *options).splitlines()
+    run("release", box, "--widen", *options)
+    [batch] = Path(box, "released").iterdir()
+    return listed, batch
+
+
+def check(box, origins):
+    """Returns the names of the folders, and the headings of the crowds at the top."""
+    listed, batch = release(box, origins, "--by-district")
+
+    # This comes first, since listing a folder changes its time of access.
+    sizes = dict(reversed(line.split("\tFolder: ")) for line in listed if "\tFolder: " in line)
+    own = details(batch)
+    assert all(details(batch / name) == own for name in sizes), own
+    assert {path.name for path in batch.iterdir() if path.is_dir()} == set(sizes)
+
+    files = {path: path.read_text() for path in batch.rglob("*") if path.is_file()}
+    crowds = collections.defaultdict(list)
+    for path, contents in files.items():
+        heading, text = contents.split("\n\n")
+        folder = "/".join(path.relative_to(batch).parts[:-1])
+        crowds[heading].append((folder, origins[int(text)]["district"]))
+    for heading, members in crowds.items():
+        [district, *others] = {district for _, district in members}
+        is_at_top = others or heading.startswith("Place: ") or district in NO_FOLDERS
+        assert {folder for folder, _ in members} == {"" if is_at_top else district}, heading
+
+    # The times that can't be set follow the names, from one folder to another.
+    changed = [path.stat().st_ctime_ns for path in sorted(files, key=lambda path: path.name)]
+    assert changed == sorted(changed)
+
+    plain_listed, plain_batch = release(f"{box}-plain", origins)
+    assert sorted(files.values()) == sorted(path.read_text() for path in plain_batch.iterdir())
+    made = collections.Counter(path.parent.name for path in files if path.parent != batch)
+    assert set(made) == set(sizes)
+    lines = [f"{made[name]}\tFolder: {name}" for name in sorted(made, key=str.encode)]
+    assert listed == plain_listed[:-1] + lines + plain_listed[-1:]
+    return set(made), [heading for heading, members in crowds.items() if not members[0][0]]
+
+
+def draw_origin(rng):
+    """Each district has two offices. A few of the second ones' comments are from before a move."""
+    office = rng.randrange(2 * len(DISTRICTS))
+    has_moved = office % 2 == 1 and rng.random() < 0.1
+    return {
+        "office": f"O{office}",
+        "district": DISTRICTS[office // 2 - has_moved],
+        "language": rng.choices(["en", "es", "so"], [80, 15, 5])[0],
+        "day": f"2025-{rng.randint(1, 6):02}-{rng.randint(1, 2):02}",
+    }
+
+
+rng = random.Random(1)
+folders, at_top = check("large", [draw_origin(rng) for _ in range(COUNT)])
+assert folders >= set(FOLDERS) and any(heading.startswith("Place: ") for heading in at_top)
+
+# A small batch is synced in another way than a large one.
+small = [{**draw_origin(rng), "office": name, "district": name} for name in ("North", "South")]
+assert check("small", small * CROWD) == ({"North", "South"}, [])
