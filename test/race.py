@@ -29,7 +29,8 @@ def kiosk(number):
     for count in range(DROPS):
         language = rng.choice(["en", "en", "es", "so"])
         drop(f"{number}-{count}", rng.choice(list(OFFICES)), language, rng.randint(1, 3))
-        releaser = subprocess.Popen([PROGRAM, "release", "box"], stdout=subprocess.DEVNULL)
+        command = [PROGRAM, "release", "box", *rng.choice([[], ["--by-district"]])]
+        releaser = subprocess.Popen(command, stdout=subprocess.DEVNULL)
         time.sleep(rng.random() * 0.03)
         releaser.kill()
         assert releaser.wait() in (0, -9), releaser.returncode
@@ -38,9 +39,16 @@ def kiosk(number):
 def collect():
     for batch in Path("box/released").iterdir():
         taken = batch.rename(Path("staff") / str(len(received)))
-        parts = [file.read_text().split("\n\n") for file in taken.iterdir()]
+        files = list(taken.rglob("*.txt"))
+        parts = [file.read_text().split("\n\n") for file in files]
         crowds = collections.Counter(heading for heading, _ in parts)
         assert min(crowds.values()) >= CROWD, crowds
+
+        # A batch is wholly sorted, or not at all.
+        if any(path.is_dir() for path in taken.iterdir()):
+            for file, (heading, _) in zip(files, parts):
+                place = heading.split()[1]
+                assert file.parent == taken / OFFICES.get(place, place), (file, heading)
         received.extend(text.strip() for _, text in parts)
 
 
