@@ -13,12 +13,14 @@ pub fn Layout.folder_of(self, shown: Labels) -> Name? { @folders.get(shown) }
 // The name of each folder, once.
 pub fn Layout.names(self) -> List<Name> { Set.of(@folders.values()).keys().sorted() }
 
+// Whether these labels allow a folder, and the name may be one's.
+spec fn may_be_in(shown: Labels, name: Name) -> Bool {
+  shown.place != :withheld and name.size <= 255 and not name.has('/') and not name.starts_with(".")
+}
+
 // Whether `name` is the folder for the members that have these labels.
 spec fn belongs_in(members: [Member], shown: Labels, name: Name) -> Bool {
-  shown.place != :withheld
-    and name.size <= 255
-    and not name.has('/')
-    and not name.starts_with(".")
+  may_be_in(shown, name)
     and (any member in members { member.labels() == shown })
     and every member in members {
       if member.labels() == shown { member.comment.origin.district == name }
@@ -47,7 +49,21 @@ pub fn Layout.of(members: [Member], by_district: Bool) -> Layout {
 
   var folders = Map<Labels, Name>()
   if not by_district { return Layout { folders } }
-  for member in members {
+  for done, member in members {
+    invariant every shown: Labels {
+      if folders.get(shown) is some(name) {
+        may_be_in(shown, name) and any other in members { other.labels() == shown }
+      }
+    }
+
+    invariant every other in members[..done] {
+      if may_be_in(other.labels(), other.comment.origin.district) { folders.has(other.labels()) }
+    }
+
+    invariant every shown: Labels, name: Name {
+      if folders.has(shown) and belongs_in(members, shown, name) { folders.get(shown) == name }
+    }
+
     shown = member.labels()
     district = member.comment.origin.district
     if shown.place != :withheld and is_folder_name(district) { folders[shown] = district }
@@ -55,7 +71,21 @@ pub fn Layout.of(members: [Member], by_district: Bool) -> Layout {
 
   // An office's crowd has two districts if the office moved while it waited. Two folders would
   // split that crowd, and show who wrote before the move.
-  for member in members {
+  for done, member in members {
+    invariant every shown: Labels {
+      if folders.get(shown) is some(name) {
+        may_be_in(shown, name) and any other in members { other.labels() == shown }
+      }
+    }
+
+    invariant every other in members[..done] {
+      if folders.get(other.labels()) is some(name) { name == other.comment.origin.district }
+    }
+
+    invariant every shown: Labels, name: Name {
+      if belongs_in(members, shown, name) { folders.get(shown) == name }
+    }
+
     shown = member.labels()
     if folders.get(shown) != member.comment.origin.district { _ = folders.swap_remove(shown) }
   }
