@@ -83,19 +83,44 @@ A dry run waits its turn, is refused and reports skipped files as a release does
 release has left a batch to be delivered, it says so on standard error, and counts none of those
 comments. It doesn't find out whether there's room to write a batch.
 
-### A weekly routine
+## A folder for each district
+`release --by-district` sorts its new batch into a folder for each district that has comments in it,
+as in box/released/batch-…/North/….txt. The same comments leave, with the same headings. The folders
+have the batch's own times and permissions, so any of the staff can read any of them.
+
+A folder is named exactly as its district is, and has whole crowds. **These crowds lie at the top of
+the batch,** in no folder:
+- One with `Place: (withheld)`, since a folder would give its place away.
+- An office's crowd with comments from before and after that office moved to another district. Two
+  folders would split it. Otherwise a comment goes by the district that it was dropped in.
+- One whose district's name has a slash, begins with a dot, or is longer than 255 bytes.
+
+With `--dry-run` too, each folder gets a line with its number of files, before the totals:
+
+    2	Folder: East Bay
+    4	Folder: North
+
+A batch that a killed release had claimed is delivered as that release laid it out.
+
+## A weekly routine
 This leaves two weeks to type in paper cards, by `drop --date`, before their period is closed:
 
     through=$(date -d '14 days ago' +%F)
-    crowds release box --widen --through "$through" --dry-run
+    crowds release box --widen --through "$through" --by-district --dry-run
 
 Read the list, and if you're content with it:
 
-    crowds release box --widen --through "$through"
+    crowds release box --widen --through "$through" --by-district
 
 Give both the same day, so that midnight can't close a period between them. A comment that's dropped
 between them can still change the crowds. A card that's typed in later is treated like any other
 comment, but those that have already left can't be its crowd.
+
+The manager of North then reads that district's comments with:
+
+    less box/released/*/'North'/*
+
+Someone should also read those that are in no folder, with `less box/released/*/*.txt`.
 
 ## What it can't hide
 - A comment's own words, and the language that they're written in.
@@ -105,6 +130,8 @@ comment, but those that have already left can't be its crowd.
 - When a batch arrived. A release right after each drop shows when one of its comments was written,
   so release on a schedule, such as weekly. That also gives sharper labels.
 - That a blurred comment had no sharper crowd, which staff can work out from the rules.
+- With `--by-district`, whether a whole crowd was dropped before or after its office moved to
+  another district. Leave the option out for a release whose labels could span such a move.
 - The disk's free space, which shows each drop to anyone who can run `df` on that machine.
 - What was waiting while box/holding was open to others. Closing it doesn't stop someone who still
   has it open or is watching it.
@@ -130,13 +157,23 @@ comment, but those that have already left can't be its crowd.
   `--through` day. That day is before the clock's day in the releaser's time zone, and is the one
   just before it by default.
 
+**Districts' folders**
+- A folder is only chosen for comments that were dropped in that district, and never for one whose
+  place is withheld. Comments with the same labels are always given the same folder, or none.
+- With `--by-district`, every crowd is given its district's folder, apart from the three kinds that
+  are listed above. Without it, none is. The option plays no part in the plan of who leaves, or with
+  which labels.
+- Each file is written in the folder that its crowd was given, and a batch gets no folder that no
+  crowd was given. Turning a folder's name into its path is only tested.
+
 **A dry run**
 - It never starts a release, and does nothing to any file but read it and take the box's lock.
 - It makes a release's checks of the folders before it takes the lock, and plans nothing if a
   comment that it read was promised more than the settings give.
 - It plans as a release does, with the same crowd size and `--through` day, for the waiting comments
   that a claimed batch doesn't list. Its listing has each of that plan's crowds with its size, the
-  two totals, and no other labels. Printing that listing is only tested.
+  two totals, and no other labels. It has just the folders that a release would choose for that
+  plan, each with its number of files. Printing that listing is only tested.
 
 **Each comment once**
 - A drop that exits with 0 has saved its comment, and none saves it twice.
@@ -170,13 +207,14 @@ also take it that nothing else changes box/holding.
 - That those steps add up to one release of each comment, across runs that race or die, and that
   staff never see part of a batch. The tests kill a release at every file operation, simulate power
   cuts and disk errors, and race real processes while killing them.
-- That a release makes the crowds that its dry run listed, even after an earlier one was killed.
-  Also a dry run's lines, their order, its messages and its exit codes.
+- That a release makes the crowds and folders that its dry run listed, even after an earlier one was
+  killed. Also a dry run's lines, their order, its messages and its exit codes.
+- That a claimed batch keeps its folders, or its lack of them, whatever the next release's options.
 - The exact order of the blurs, which is compared with two slow models.
 - That a drop, or a release with nothing to deliver, changes no name, size or time of change that
   staff can see.
-- That every order is as likely, that a released name owes nothing to a waiting one, and the files'
-  times and permissions.
+- That every order is as likely, that a released name owes nothing to a waiting one, and the times
+  and permissions of files and folders.
 - That a command that runs out of room gives back what it took.
 - The tidying of a comment's text, and what counts as blank. The tests try every character, and
   compare NFC with Python's.
@@ -185,6 +223,6 @@ also take it that nothing else changes box/holding.
 - That a release that's refused over a promise names the largest, and keeps every waiting comment.
 - Setup, including its closing of open folders and its check of promises, and the command line.
 - Size. The tests release 20,000 comments. By hand, 300,000 took under a minute and 300 MB, with
-  or without `--widen`, and a dry run of them took 3 s.
+  or without `--widen` and `--by-district`, and a dry run of them took 3 s.
 
 NOTES.md has the open questions and the smaller rules.
