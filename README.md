@@ -139,76 +139,75 @@ Someone should also read those that are in no folder, with `less box/released/*/
   `ps` on that machine.
 
 ## What's proved
+A release first *plans* who leaves, and with which labels. It writes their batch in private, and
+*claims* it by saving it with a list of its comments. It then removes those from the waiting ones,
+and delivers the batch.
+
 **Crowds and labels**
-- Among the comments that are chosen for a batch, every combination of labels is shared by at least
-  the number in the box's settings, and by at least the number that each of them was promised.
-- A drop saves the crowd size in the box's settings as its comment's promise, and a release reads
-  that back unchanged. It plans no batch if any comment that it read was promised more than the
-  settings give.
-- A drop saves its comment with the office and language that it was given, any `--date`, and that
-  office's district. A release reads those back unchanged, and the labels that it chooses are true
-  of them.
-- With no `--date`, the day that's saved is the clock's, in the kiosk's time zone. Working out a
-  zone's days is left to Stet's library.
-- The plan for a release puts each comment that was read either in the batch or back to wait, once
-  and unchanged. No group that's large enough is left waiting, or passed over for a later blur,
-  unless it needs a quarter or a year that isn't closed.
-- A batch has a quarter or a year only with `--widen`, and only if none of its days comes after the
-  `--through` day. That day is before the clock's day in the releaser's time zone, and is the one
-  just before it by default.
+- In a batch, every combination of labels is shared by at least the box's crowd size, and by at
+  least as many comments as each of them was promised.
+- A comment is promised the crowd size that the settings gave its drop. A release plans no batch if
+  any comment that it read was promised more than the settings now give.
+- A comment is saved with the office and language that its drop was given, and that office's
+  district. Its day is the `--date`, or else the clock's in the kiosk's time zone. The labels that a
+  release chooses are true of those.
+- Each comment that a release reads either goes in the batch or keeps waiting, once and unchanged.
+- No group that's large enough is left waiting, or passed over for broader labels, unless it needs a
+  quarter or a year that isn't closed.
+- A batch has a quarter or a year only with `--widen`, and only if that period ends by the
+  `--through` day. That day is before today in the releaser's time zone, and is yesterday by
+  default.
 
 **Districts' folders**
-- A folder is only chosen for comments that were dropped in that district, and never for one whose
-  place is withheld. Comments with the same labels are always given the same folder, or none.
+- A comment is only given the folder of the district that it was dropped in, and gets none if its
+  place is withheld. Comments with the same labels are given the same folder, or none.
 - With `--by-district`, every crowd is given its district's folder, apart from the three kinds that
-  are listed above. Without it, none is. The option plays no part in the plan of who leaves, or with
-  which labels.
-- Each file is written in the folder that its crowd was given, and a batch gets no folder that no
-  crowd was given. Turning a folder's name into its path is only tested.
+  are listed above. Without it, none is. The option plays no part in who leaves, or with which
+  labels.
+- A batch has no other folders. That each file lands in the folder that it was given is only tested.
 
 **A dry run**
 - It never starts a release, and does nothing to any file but read it and take the box's lock.
-- It makes a release's checks of the folders before it takes the lock, and plans nothing if a
-  comment that it read was promised more than the settings give.
-- It plans as a release does, with the same crowd size and `--through` day, for the waiting comments
-  that a claimed batch doesn't list. Its listing has each of that plan's crowds with its size, the
-  two totals, and no other labels. It has just the folders that a release would choose for that
-  plan, each with its number of files. Printing that listing is only tested.
+- Like a release, it checks that the box is private, and plans nothing that would break a promise.
+- It plans as a release does, for the waiting comments that aren't in a claimed batch. It lists just
+  that plan's crowds and folders, each with its size, and the two totals.
 
 **Each comment once**
-- A drop that exits with 0 has saved its comment, and none saves it twice.
-- A release reads each waiting file that's listed, once, and sets aside none that a drop saved. If
-  it succeeds, it has delivered all that its plan chose.
-- A batch has one file written for each of its comments. Its claim lists exactly those comments,
-  and finishing the claim removes the ones that it lists and no others.
-- A release takes the box's lock once, for itself alone, and holds it while it reads comments or
-  changes anything.
-- It finishes any earlier claim before it reads comments, and syncs a batch before it claims it. It
-  syncs the claim before it removes the originals, and the removals before it delivers the batch. It
-  only ends a claim once the batch has left it and the delivery is synced.
+- A drop that succeeds has saved its comment, and none saves it twice.
+- A release reads each waiting comment once, and never skips an intact one as damaged. If it
+  succeeds, it has delivered all that it planned.
+- A batch has one file for each of its comments. Its claim lists exactly those, and no others are
+  removed from the waiting ones.
+- A release has the box's lock to itself for as long as it reads comments or changes anything.
+- It delivers any batch that was claimed earlier before it reads comments.
+- Each step is synced to the disk before the next begins: writing the batch, claiming it, removing
+  its waiting comments, delivering it, and forgetting the claim.
 
 **What staff can see**
-- All that's written to a released file is the heading for its labels, and the comment's words.
-- A batch's files are made in the order of their names. What chooses the names and the order is
-  only told how many comments there are, and can't read a file or the clock. What names the batch
-  itself is told nothing, and can't read them either.
+- A released file has only the heading for its labels, and the comment's words.
+- The shuffle that picks a batch's file names and their order is only told how many comments there
+  are. What names the batch itself is told nothing, and neither can read a file or the clock. That
+  the names and the order are random, and give nothing away, is only tested.
 - A drop writes nothing but one new file in box/holding/waiting.
-- A drop saves nothing, and a release changes nothing, until the system has said that box/holding
-  and box/holding/waiting belong to this account and are closed to all others, and that only this
-  account or root may write in the box. So that's checked on every run, and nothing watches the
-  folders in between.
+- A drop saves nothing, and a release changes nothing, until it has checked that box/holding and
+  box/holding/waiting belong to this account and are closed to all others, and that only this
+  account or root may write in the box. That's checked once in each run, and nothing watches the
+  folders afterward.
 
-**Where the proofs stop.** Each is about the calls that one run makes. They trust the system and
-Stet's library to do what those calls say: that a lock keeps others out, a rename is atomic, a sync
-lasts, a listing names each file once, and clearing up after killed drops spares finished ones. They
-also take it that nothing else changes box/holding.
+**Where the proofs stop**
+- They cover what a command decides. Turning that into paths, headings, printed lines and an exit
+  code is only tested.
+- Each is about one run, and takes it that only this program changes box/holding.
+- They trust the system and Stet's library: that a lock keeps others out, a rename is atomic, a sync
+  lasts, a folder's listing names each file once, a time zone's days are right, and clearing up
+  after killed drops spares finished ones.
 
 ## What's only tested
 - That those steps add up to one release of each comment, across runs that race or die, and that
   staff never see part of a batch. The tests kill a release at every file operation, simulate power
   cuts and disk errors, and race real processes while killing them.
 - That a release makes the crowds and folders that its dry run listed, even after an earlier one was
-  killed. Also a dry run's lines, their order, its messages and its exit codes.
+  killed.
 - That a claimed batch keeps its folders, or its lack of them, whatever the next release's options.
 - The exact order of the blurs, which is compared with two slow models.
 - That a drop, or a release with nothing to deliver, changes no name, size or time of change that
@@ -218,8 +217,7 @@ also take it that nothing else changes box/holding.
 - That a command that runs out of room gives back what it took.
 - The tidying of a comment's text, and what counts as blank. The tests try every character, and
   compare NFC with Python's.
-- The wording of a heading.
-- Where the box's folders are, and that a good drop or release is accepted.
+- That a good drop or release is accepted.
 - That a release that's refused over a promise names the largest, and keeps every waiting comment.
 - Setup, including its closing of open folders and its check of promises, and the command line.
 - Size. The tests release 20,000 comments. By hand, 300,000 took under a minute and 300 MB, with
