@@ -1451,3 +1451,32 @@ test "whenever an office moves, the listed folders are made, and each has whole 
     expect run_command("release box {options}").exit_code == 0 and released() == sorted
   })
 }
+
+// Expects a dry run and a release to report a damaged claim, and to do nothing else.
+fn expect_damaged(options: Str = "") {
+  before = (whole_disk(), files_in("box"))
+  result = dry_run(options)
+  expect result.exit_code == 1 and result.stdout == "" and result.stderr.lines().size == 1
+  expect result.stderr.contains("damaged") and result.stderr.contains("box/holding/claim")
+  expect run_command("release box {options}") == result
+  expect (whole_disk(), files_in("box")) == before
+}
+
+test "a claimed batch that has lost comments stays until they're put back" with scenarios {
+  on_new_machine(() => {
+    expect set_up_north(3) == CommandResult {}
+    for text in ["a", "b", "c"] { drop_comment(text) }
+    ids = files_in("box/holding/waiting").keys().map(path => "\"{path.cut_last('/').1 else ""}\"")
+    name = "batch-{"c".repeat(32)}"
+    manifest = "\{\"batch_name\":\"{name}\",\"ids\":[{ids.join(",")}]}"
+    write_file("box/holding/claim/manifest.json", manifest)
+    for text in ["a", "b", "c"] {
+      write_file("box/holding/claim/batch/{text.repeat(32)}.txt", sharp(text))
+      if text != "c" { expect_damaged() }
+    }
+
+    expect run_command("release box")
+      == CommandResult { stdout: "released 3 comments in {name}\n0 comments waiting\n" }
+    expect released() == [sharp("a"), sharp("b"), sharp("c")]
+  })
+}
