@@ -1120,15 +1120,20 @@ test "wherever a release was killed, a dry run lists just what the next one will
   })
 }
 
+// Leaves the waiting crowds in a claimed batch, as if its release had been killed just then.
+fn claim_waiting(options: Str = "") {
+  originals = files_in("box/holding/waiting")
+  main_host().run_function(() => io.remove("box/released"))
+  expect run_command("release box {options}").exit_code == 1 and has_claimed_batch()
+  main_host().run_function(() => io.make_folders("box/released"))
+  for path, contents in originals { write_file(path, contents) }
+}
+
 // Leaves a and b in a claimed batch. Their originals are still waiting, and it returns their paths.
 fn claim_without_removing() -> List<Text> {
   for text in ["a", "b"] { drop_comment(text) }
-  originals = files_in("box/holding/waiting")
-  main_host().run_function(() => io.remove("box/released"))
-  expect run_command("release box").exit_code == 1 and has_claimed_batch()
-  main_host().run_function(() => io.make_folders("box/released"))
-  for path, contents in originals { write_file(path, contents) }
-  originals.keys()
+  claim_waiting()
+  files_in("box/holding/waiting").keys()
 }
 
 test "like a release, a dry run doesn't mind a claimed comment's promise or file" with scenarios {
@@ -1478,5 +1483,101 @@ test "a claimed batch that has lost comments stays until they're put back" with 
     expect run_command("release box")
       == CommandResult { stdout: "released 3 comments in {name}\n0 comments waiting\n" }
     expect released() == [sharp("a"), sharp("b"), sharp("c")]
+  })
+}
+
+// What a cleanup may do to one of a claimed batch's files.
+type Damage = deleted | emptied | renamed | made_a_folder | made_a_link
+
+fn in_claim(name: Str) -> Path { box.claimed("box").inside(name) else panic("it's outside") }
+
+fn damage_file(name: Str, damage: Damage) {
+  main_host().run_function(() => {
+    path = in_claim(name.trim_prefix("box/holding/claim/"))
+    contents = io.read(path)
+    io.remove(path)
+    match damage {
+      :deleted => {}
+      :emptied => io.save(path, "")
+      :renamed => io.save("{path}.old.txt", contents)
+      :made_a_folder => io.make_folders(path)
+      :made_a_link => file_details.make_symlink("nowhere", path)
+    }
+  })
+}
+
+// Each field has a place for each of the batch's four comments.
+data Cleanup { damages: [Damage?; 4], keeps_original: [Bool; 4] }
+
+test "whatever a claimed batch loses, staff get all of it or none, and no comment is lost" (
+  cleanup: Cleanup,
+) with scenarios {
+  options = each("", "--by-district")
+  with_box(() => {
+    // This district's folder is named as a comment's file is.
+    expect run_command("{setup} --office Fen={"f".repeat(32)}.txt") == CommandResult {}
+    for text in ["a", "b"] { drop_comment(text) }
+    for text in ["c", "d"] { drop_comment(text, office: "Fen") }
+    claim_waiting(options)
+    files = files_in("box/holding/claim/batch").keys()
+    for index, original in files_in("box/holding/waiting").keys() {
+      if not cleanup.keeps_original[index] { remove_file(original) }
+      if cleanup.damages[index] is some(damage) { damage_file(files[index], damage) }
+    }
+
+    if cleanup.damages.any(damage => damage is not none) {
+      expect_damaged(options)
+      if cleanup.keeps_original.has(false) { return }
+
+      // README.md gives this way to go on.
+      main_host().run_function(() => io.rename("box/holding/claim", "box/holding/damaged"))
+    }
+
+    expect run_command("release box").exit_code == 0 and collect_batches() == ["a", "b", "c", "d"]
+  })
+}
+
+test "a claim that has lost a whole folder, or its list, is damaged" with scenarios {
+  with_box(() => {
+    drop_two_crowds()
+    for text in ["e", "f"] { drop_comment(text, office: "Pier", day: "2026-01-09") }
+    originals = files_in("box/holding/waiting").filter((_, saved) => not saved.contains("alone"))
+    claim_waiting("--by-district")
+    for path in originals.keys()[each(0, 1, 5)..] { remove_file(path) }
+    lost = each("batch", "batch/North", "batch/South", "manifest.json")
+    main_host().run_function(() => io.remove_tree(in_claim(lost)))
+
+    // With no batch and no originals, the claim looks just as it does after a delivery.
+    if lost == "batch" and files_in("box/holding/waiting").size == 1 {
+      expect run_command("release box") == CommandResult { stdout: "1 comment waiting\n" }
+    } else {
+      expect_damaged()
+    }
+  })
+}
+
+test "a file that's lost before the last original goes keeps its whole batch from staff"
+    with scenarios {
+  with_box(() => {
+    for text in ["a", "b"] { drop_comment(text) }
+    operation = each(1..=most_operations)
+    (result, was_damaged) = sim.pause_at_file_operation(
+      operation,
+      1m,
+      () => run_command("release box"),
+      _ => {
+        files = files_in("box/holding").keys().filter(path => path.ends_with(".txt"))
+        if files.is_empty() or files_in("box/holding/waiting").is_empty() { return false }
+        remove_file(files[0])
+        true
+      },
+    )
+
+    if operation == most_operations { expect was_damaged is none }  // So no point was left out.
+    if was_damaged == true {
+      expect result.exit_code == 1 and released().is_empty()
+    } else {
+      expect result.exit_code == 0 and released() == [sharp("a"), sharp("b")]
+    }
   })
 }
