@@ -14,7 +14,8 @@
    That's never fewer than I was promised, however wide my labels are, and whatever happens to the
    settings.
 2. My comment reaches staff once. It's never lost and never repeated, even when releasers race, die
-   or lose power. (The one exception is a batch that a power cut takes back, below.)
+   or lose power. (The exceptions are below: a batch that a power cut takes back, and a claim
+   that something else damages once my original has gone.)
 3. If my group is too small, my comment keeps waiting, however old it is. If it's large enough, the
    next release takes it, unless the settings would break someone's promise. (A quarter's or a
    year's group needs a release with `--widen`, for which that period is closed.)
@@ -22,7 +23,8 @@
    get a quarter or a year only when that period is closed, and no earlier step gave me a crowd.
 5. In a batch, nothing but the labels and my words says where or when I wrote: not the file's name,
    its times, or its place among the others.
-6. Staff see a whole batch or none of it, and can't see what's still waiting.
+6. Staff see a whole batch or none of it, and can't see what's still waiting. They never get part of
+   a claimed batch, and finding one damaged removes no waiting comment.
 7. The same words reach staff as the same bytes from any kiosk, with no control character but tab
    and newline. (Comments that an older program saved are delivered as they are.)
 8. A dry run changes nothing, and the same release straight after it makes exactly the crowds that
@@ -87,6 +89,10 @@
 - A district's folder has the batch's own permissions, so any of the staff can read it. A release
   fails, and keeps its comments, on a disk that refuses a folder's name or takes two names for one.
 - A claimed batch is delivered as it was laid out, whatever options the next release has.
+- Only a file that isn't empty, and has 32 hex digits and .txt for its name, counts as one of a
+  claimed batch's comments. Anything that was added to a whole batch is delivered with it.
+- A claimed batch is counted before its originals are removed, and again just before it's delivered.
+  Damage between those two stops the delivery, but the originals have then gone.
 - A power cut after a batch appears, but before the disk has saved that, takes it back. It then
   comes again, with the same names and contents.
 - A release needs room for a second copy of its comments. Without that it fails, and gives back the

@@ -122,6 +122,36 @@ The manager of North then reads that district's comments with:
 
 Someone should also read those that are in no folder, with `less box/released/*/*.txt`.
 
+## Cleanups and damaged claims
+**Don't clean up a box by age.** Every batch's files and folders are dated 2000, so a command such
+as `find box -mtime +90 -delete` takes new batches too, even one that hasn't been delivered. Remove
+batches from box/released by name once they've been read, and keep cleanups out of box/holding.
+
+A batch on its way out lies in box/holding/claim/batch, and manifest.json beside it lists its
+comments' original files in box/holding/waiting. If the batch is missing any of its comments, or
+that list, releases and dry runs say that the claim is damaged, change nothing and exit with 1.
+Drops still work. To go on, do one of these while no release is running:
+- If you have a copy of the missing files, put them back where they were with `cp -p`. The next
+  release delivers the batch.
+- Otherwise move the claim aside, as in `mv box/holding/claim box/holding/damaged-1`. Every comment
+  whose original is still waiting then leaves in a new crowd, when it has one. If that's all of
+  those that the list names, nothing is lost, and you can delete the old claim.
+
+**Never give staff what's left of a damaged batch.** Its crowds may be too small, and its comments
+may come again.
+
+**What can't be recovered.** A release removes the originals just before it delivers. A comment
+that has lost both its original and its file in the batch is gone. One that has only its file in the
+damaged batch can't be put in a new crowd, so it never reaches staff unless that batch is mended.
+
+**What can't be detected.** A batch's files are counted, and not read. So these go unnoticed:
+- A file that was changed or cut short, unless it's empty, or replaced by one with a name like its
+  own.
+- The loss of the whole batch folder, if its list or all of its originals have gone too. That looks
+  like a delivery.
+- The loss of the whole claim, or of a waiting comment.
+- Anything that's lost during the last count or after it, as from box/released.
+
 ## What it can't hide
 - A comment's own words, and the language that they're written in.
 - Any joiners, soft hyphens or direction marks among those words. They stay, so a kiosk that adds
@@ -168,7 +198,8 @@ and delivers the batch.
 
 **A dry run**
 - It never starts a release, and does nothing to any file but read it and take the box's lock.
-- Like a release, it checks that the box is private, and plans nothing that would break a promise.
+- Like a release, it checks that the box is private, counts a claimed batch's comments, and plans
+  nothing that would break a promise.
 - It plans as a release does, for the waiting comments that aren't in a claimed batch. It lists just
   that plan's crowds and folders, each with its size, and the two totals.
 
@@ -180,6 +211,8 @@ and delivers the batch.
   removed from the waiting ones.
 - A release has the box's lock to itself for as long as it reads comments or changes anything.
 - It delivers any batch that was claimed earlier before it reads comments.
+- It removes no originals unless it has counted as many comments in their batch, and delivers no
+  batch unless it has counted that many again afterward. The counting itself is only tested.
 - Each step is synced to the disk before the next begins: writing the batch, claiming it, removing
   its waiting comments, delivering it, and forgetting the claim.
 
@@ -208,6 +241,7 @@ and delivers the batch.
   cuts and disk errors, and race real processes while killing them.
 - That a release makes the crowds and folders that its dry run listed, even after an earlier one was
   killed.
+- That a damaged claim is reported and nothing is changed, and both ways to go on.
 - That a claimed batch keeps its folders, or its lack of them, whatever the next release's options.
 - The exact order of the blurs, which is compared with two slow models.
 - That a drop, or a release with nothing to deliver, changes no name, size or time of change that

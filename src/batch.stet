@@ -6,7 +6,7 @@ import system { FileTime }
 import ./crowds { Member }
 import ./labels { Labels, Name }
 import ./layout { Layout }
-import ./waiting { random_name }
+import ./waiting { is_random_name, random_name }
 
 // The start of 2000 in UTC. Unlike 1970, it survives a copy to a zip file or a FAT disk.
 const uniform_seconds = 946_684_800
@@ -54,12 +54,35 @@ pub fn write(folder: Path, members: [Member], layout: Layout) {
 }
 
 // Gives a batch's own folder, and those in it, the same permissions and times.
-pub fn finish_folders(batch: Path, layout: Layout) {
+fn finish_folders(batch: Path, layout: Layout) {
   claim before make_uniform(changed, _) { is_folder_of(changed, batch, layout) }
   claim never uses files except [make_uniform]
 
   for name in layout.names() { make_uniform(folder_in(batch, name), folder_mode) }
   make_uniform(batch, folder_mode)
+}
+
+// What a batch has now: how many comments, and the folders that were listed to find that out.
+pub data Contents { comments: Size, folders: List<Path> }
+
+// It opens no file, since that would change the file's time of access.
+pub fn survey(batch: Path) -> Contents {
+  entries = io.walk(batch, _ => true)
+  inner = entries.filter(entry => entry.stat.kind is :folder).map(entry => entry.path)
+  Contents { comments: entries.count(is_comment), folders: inner + [batch] }
+}
+
+// Nothing else can stand in for a comment that's missing, such as a backup or an emptied file.
+fn is_comment(entry: io.WalkEntry) -> Bool {
+  name = entry.name.cut_last('/').1 else entry.name
+  entry.stat.kind is :file and entry.stat.size > 0 and is_random_name(name, ".txt")
+}
+
+// Listing a folder changes its time of access, so this comes after a batch's last survey.
+pub fn reset_times(contents: Contents) {
+  claim never uses files except [set_uniform_times]
+
+  for folder in contents.folders { set_uniform_times(folder) }
 }
 
 // Whether the path is the batch's own folder, or that of one of its crowds.
@@ -109,7 +132,13 @@ fn write_file(path: Path, labels: Labels, text: Str) {
 fn make_uniform(path: Path, mode: Int) {
   claim never uses files except [file_details.chmod, file_details.set_times]
 
-  time = FileTime.from_seconds(uniform_seconds)
   file_details.chmod(path, mode)
+  set_uniform_times(path)
+}
+
+fn set_uniform_times(path: Path) {
+  claim never uses files except [file_details.set_times]
+
+  time = FileTime.from_seconds(uniform_seconds)
   file_details.set_times(path, modified: time, accessed: time)
 }

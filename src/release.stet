@@ -4,7 +4,8 @@
 //
 // A draft can be thrown away. A claim is always finished, by the next releaser if need be, and
 // before anything else is planned. The second rename both delivers the batch and records that it
-// was delivered, so it doesn't matter what staff do with it afterward.
+// was delivered, so it doesn't matter what staff do with it afterward. But a claim that has lost
+// any of its comments stops every release, until someone mends it or moves it aside.
 import error
 import file_changes
 import file_details
@@ -181,9 +182,54 @@ fn claimed_ids(turn: Turn) -> Set<Text> {
       }
   }
 
+  // It checks the claim as `finish_claim` does.
+  claim if succeeds {
+    check_delivered returned _
+      or any read_manifest(_) returned listed { was_seen_whole(turn.folder, listed.ids) }
+  }
+
   claimed = box.claimed(turn.folder)
-  if not io.exists(batch_in(claimed)) { return Set() }
-  Set.of(read_manifest(manifest_in(claimed)).ids)
+  if not io.exists(batch_in(claimed)) {
+    check_delivered(turn)
+    return Set()
+  }
+
+  manifest = read_manifest(manifest_in(claimed))
+  _ = check_whole(turn, manifest)
+  Set.of(manifest.ids)
+}
+
+// The latest look at the box's claimed batch found a comment for each of these.
+spec fn was_seen_whole(folder: Path, ids: [Text]) -> Bool {
+  last batch.survey(path) returned found
+    and path == batch_in(box.claimed(folder))
+    and found.comments >= ids.size
+}
+
+// Fails if the claimed batch has fewer comments than its manifest lists.
+fn check_whole(turn: Turn, manifest: Manifest) -> batch.Contents {
+  claimed = box.claimed(turn.folder)
+  found = batch.survey(batch_in(claimed))
+  if found.comments < manifest.ids.size {
+    fail error.other(
+      "{claimed} is damaged: its batch has {found.comments} of its {manifest.ids.size} comments"
+    )
+  }
+
+  found
+}
+
+// Fails if a claim that has no batch can't have delivered it, since an original is still waiting.
+fn check_delivered(turn: Turn) {
+  claimed = box.claimed(turn.folder)
+
+  // A release that died as it ended the claim may have left no manifest.
+  manifest = read_manifest(manifest_in(claimed)) catch error.Error(_) { return }
+  for id in manifest.ids {
+    if io.exists(waiting.file_of(turn.folder, id)) {
+      fail error.other("{claimed} is damaged: its batch is missing")
+    }
+  }
 }
 
 // Removes any draft, and what killed drops have left. It spares the drops that are still running.
@@ -216,10 +262,6 @@ fn make_claim(turn: Turn, members: [Member], layout: Layout) {
   }
 
   claim before batch.write(_, _, used) { identical(used, layout) }
-  claim before batch.finish_folders(folder, used) {
-    folder == batch_in(box.draft(turn.folder)) and identical(used, layout)
-  }
-
   claim before io.save(path, contents, _) {
     path == manifest_in(box.draft(turn.folder))
       and any new_batch_name returned name { lists_exactly(contents, name, members) }
@@ -242,7 +284,6 @@ fn make_claim(turn: Turn, members: [Member], layout: Layout) {
     batch.write,
     io.save,
     io.sync_tree,
-    batch.finish_folders,
     io.rename_new,
   ]
 
@@ -256,9 +297,6 @@ fn make_claim(turn: Turn, members: [Member], layout: Layout) {
 
   io.save(manifest_in(draft), json.encode(manifest), durable: false)
   io.sync_tree(draft)
-
-  // The sync lists some of the folders and not others, which leaves their times of access unequal.
-  if not layout.folders.is_empty() { batch.finish_folders(batch_in(draft), layout) }
   io.rename_new(draft, box.claimed(turn.folder))
 }
 
@@ -283,6 +321,15 @@ fn finish_claim(turn: Turn) -> Delivery? {
     }
   }
 
+  // No original goes unless the batch is whole, and the batch doesn't leave unless it's still whole
+  // after they've gone.
+  claim before waiting.remove(_, ids) { was_seen_whole(turn.folder, ids) }
+  claim before io.rename_new(_, _, _) {
+    after waiting.remove(_, ids) returned _ {
+      batch.survey called and was_seen_whole(turn.folder, ids)
+    }
+  }
+
   // A claim isn't forgotten while it still has its batch, or until its delivery is durable.
   claim before io.remove_tree(path, _) {
     path == box.claimed(turn.folder)
@@ -303,6 +350,7 @@ fn finish_claim(turn: Turn) -> Delivery? {
     io.sync,
     io.sync_parent,
     waiting.remove,
+    batch.reset_times,
     io.rename_new,
     io.remove_tree,
   ]
@@ -314,13 +362,19 @@ fn finish_claim(turn: Turn) -> Delivery? {
   if io.exists(batch_in(claimed)) {
     io.sync_parent(claimed)
     manifest = read_manifest(manifest_in(claimed))
+    _ = check_whole(turn, manifest)
     waiting.remove(turn, manifest.ids)
+
+    // The removals may take long enough for a cleanup to come by, so it's checked again.
+    batch.reset_times(check_whole(turn, manifest))
     io.rename_new(batch_in(claimed), box.delivered(turn.folder, manifest.batch_name)) catch e {
       outbox = box.released(turn.folder)
       fail error.other("the next release will finish a delivery to {outbox} that failed: {e}")
     }
 
     delivery = Delivery { batch_name: manifest.batch_name, size: manifest.ids.size }
+  } else {
+    check_delivered(turn)
   }
 
   io.sync(box.released(turn.folder))
@@ -338,6 +392,9 @@ fn read_manifest(path: Path) -> Manifest {
     }
   }
 
-  saved = io.read(path)
+  saved = io.read(path) catch io.Error { reason: :missing, .. } {
+    fail error.other("{path} is missing, so its claim is damaged")
+  }
+
   json.decode_saved<Manifest>(saved) catch e { fail error.other("{path} is damaged: {e}") }
 }

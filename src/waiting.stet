@@ -19,6 +19,12 @@ const name_bytes = 16
 // A name that says nothing about what it names, and is too long ever to come up twice.
 pub fn random_name() -> Text uses Random { codec.hex(Random.bytes(name_bytes)) }
 
+// Whether this could be a `random_name` and then the suffix.
+pub fn is_random_name(name: Str, suffix: Str) -> Bool {
+  digits = name.strip_suffix(suffix) else return false
+  digits.size == 2 * name_bytes and digits.bytes.all(digit => digit is '0'..='9' | 'a'..='f')
+}
+
 // The file that the comment with this id waits in.
 pub fn file_of(folder: Path, id: Str) -> Path { "{box.waiting(folder)}/{id}" }
 
@@ -191,10 +197,7 @@ fn read_comment(folder: Path, name: Str) -> Comment {
 
 // An editor's backup of a comment has another kind of name, and mustn't be released as a second
 // one.
-fn is_comment_name(name: Str) -> Bool {
-  digits = name.strip_suffix(".json") else return false
-  digits.size == 2 * name_bytes and digits.bytes.all(digit => digit is '0'..='9' | 'a'..='f')
-}
+fn is_comment_name(name: Str) -> Bool { is_random_name(name, ".json") }
 
 // The removals are on the disk when this returns. Comments that are already gone are no error.
 pub fn remove(turn: Turn, ids: [Text]) {
