@@ -1581,3 +1581,17 @@ test "a file that's lost before the last original goes keeps its whole batch fro
     }
   })
 }
+
+test "a Somali writer leaves with other Somali comments, and not beside English ones"
+    with scenarios {
+  on_new_machine(() => {
+    expect set_up_north(3) == CommandResult {}
+    drop_comment("a", "Oak", "so", "2025-05-06")
+    drop_comment("b", "Elm", "so", "2025-05-07")
+    drop_comment("c", "Elm", "so", "2025-05-20")
+    for text in ["d", "e"] { drop_comment(text, "Oak", "en", "2025-05-06") }
+    expect run_command("release box").stdout.ends_with("\n2 comments waiting\n")
+    heading = "District: North\nLanguage: so\nMonth: 2025-05\n"
+    expect released() == ["{heading}\na\n", "{heading}\nb\n", "{heading}\nc\n"]
+  })
+}
