@@ -81,6 +81,22 @@ spec fn Plan.passed_over(self, blur: Blur, shown: Labels) -> Int {
   )
 }
 
+// How many comments of this origin's district, language and month stay, or leave with their
+// language withheld.
+spec fn Plan.denied_language(self, origin: Origin) -> Int {
+  @staying.count(comment => could_share_language(comment.origin, origin)) + @leaving.count(
+    member => member.labels().language is none
+      and could_share_language(member.comment.origin, origin)
+  )
+}
+
+spec fn could_share_language(one: Origin, other: Origin) -> Bool {
+  one.district == other.district
+    and one.language == other.language
+    and one.day.year == other.day.year
+    and one.day.month == other.day.month
+}
+
 // Tries each blur in turn, from the sharpest, on the comments that have no crowd yet. `through` is
 // the last day that a closed quarter or year may have, or none if labels aren't to be widened.
 pub fn plan(waiting: [Comment], crowd_size: CrowdSize, through: Date?) -> Plan {
@@ -99,6 +115,10 @@ pub fn plan(waiting: [Comment], crowd_size: CrowdSize, through: Date?) -> Plan {
   claim every blur: Blur, shown: Labels {
     shown.period.is_too_wide(through) or result.passed_over(blur, shown) < crowd_size
   }
+
+  // Words show their language even if a label doesn't. So whatever the order of the blurs, those
+  // who could have left together under their district, language and month aren't split up.
+  claim every origin: Origin { result.denied_language(origin) < crowd_size }
 
   var planned = Plan { leaving: [], staying: copy waiting }
   for done, blur in Blur.all {
