@@ -33,6 +33,8 @@
 9. A district's folder has only comments from that district's offices. By rules 1 and 5, it has all
    of my crowd or none of it, and I'm in no folder if my place is withheld.
 10. With or without `--by-district`, the same comments leave, with the same headings.
+11. My language is never withheld if my district, language and month make a crowd among the comments
+    that no earlier step took.
 
 ## Other rules
 - The crowd size is at least 2, and is fixed when the box is made. A later setup may add offices or
@@ -43,8 +45,9 @@
 - A crowd counts comments and not people, so someone who drops many comments can fill one alone.
 - Without `--widen`, district and month are the widest labels. Years are never joined, so if a year
   ends with too few comments waiting in the whole box, they wait for good.
-- Up to district and month, a release blurs as few labels as it can, and among those the date first,
-  then the office, then the language. `--widen` tries its ten steps after all eight of those.
+- A release tries office and day, office and month, district and day, and district and month, all
+  with the language shown. It then tries the same four with the language withheld. `--widen` tries
+  its ten steps after all eight of those.
 - A quarter or a year is closed if its last day is on or before the `--through` day. That day has to
   be before today in the releaser's time zone, and is yesterday by default. Today is the day when
   the command starts, however long it waits for its turn.

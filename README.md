@@ -2,9 +2,9 @@
 
 Collects comments from kiosks, and releases them to staff only in shuffled batches where every
 combination of office, language and date is shared by at least a chosen number of comments. Where a
-group would be too small, a day is blurred to its month, an office to its district, or a language is
-withheld. A comment that still has no crowd keeps waiting, and can be given wider labels once its
-quarter or year is over.
+group would be too small, a day is blurred to its month, an office to its district, or both. Only
+after that is a language withheld. A comment that still has no crowd keeps waiting, and can be given
+wider labels once its quarter or year is over.
 
 ## Running it
 Build it with `stet release -o out/crowds`, and put out/crowds on your PATH. Then:
@@ -153,7 +153,9 @@ damaged batch can't be put in a new crowd, so it never reaches staff unless that
 - Anything that's lost during the last count or after it, as from box/released.
 
 ## What it can't hide
-- A comment's own words, and the language that they're written in.
+- A comment's own words, and the language that they're written in. **A comment can still be the only
+  one in its language in its crowd,** under `Language: (withheld)` and even its exact office and
+  day, if too few others of its district, language and month were left to make a crowd.
 - Any joiners, soft hyphens or direction marks among those words. They stay, so a kiosk that adds
   its own marks its comments.
 - A comment whose whole crowd was dropped by someone who's looking for it.
@@ -184,6 +186,8 @@ and delivers the batch.
 - Each comment that a release reads either goes in the batch or keeps waiting, once and unchanged.
 - No group that's large enough is left waiting, or passed over for broader labels, unless it needs a
   quarter or a year that isn't closed.
+- Of the comments that share a district, a language and a month, too few to make a crowd have their
+  language withheld or are left waiting, taken together.
 - A batch has a quarter or a year only with `--widen`, and only if that period ends by the
   `--through` day. That day is before today in the releaser's time zone, and is yesterday by
   default.

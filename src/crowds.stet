@@ -134,6 +134,10 @@ pub fn plan(waiting: [Comment], crowd_size: CrowdSize, through: Date?) -> Plan {
   }
 
   proof ids_follow_comments(planned, waiting)
+  prove every origin: Origin { planned.denied_language(origin) < crowd_size } by {
+    denied_were_passed_over(planned, origin)
+  }
+
   planned
 }
 
@@ -211,4 +215,17 @@ proof fn ids_follow_comments(planned: Plan, waiting: [Comment]) {
   }
 
   prove is_permutation(planned.leaving.map(member => member.comment) + planned.staying, waiting)
+}
+
+proof fn denied_were_passed_over(planned: Plan, origin: Origin) {
+  spec shown = origin.labels(:district_language_month)
+  claim planned.denied_language(origin) <= planned.passed_over(:district_language_month, shown)
+
+  prove every other: Origin {
+    could_share_language(other, origin) == (other.labels(:district_language_month) == shown)
+  }
+
+  prove every member in planned.leaving {
+    if member.labels().language is none { Int(member.blur) > Int(Blur.district_language_month) }
+  }
 }

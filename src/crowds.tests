@@ -117,7 +117,7 @@ type SmallCrowd = Int where 2 <= it <= 4
 
 // The model's steps. Each has d to show the month, q the quarter or y the year, o to hide the
 // office or p the whole place, and l to hide the language.
-const model_steps = "- d o l do dl ol dol q qo ql qol y yo yl yol yp ypl"
+const model_steps = "- d o do l dl ol dol q qo ql qol y yo yl yol yp ypl"
 
 // The name and the last day of the visit's quarter.
 fn model_quarter(visit: Visit) -> (Text, Text) {

@@ -70,8 +70,8 @@ pub table Blur              | area: Area | hides_language: Bool | span: Span {
   office_language_day       | :office    | false                | :day
   office_language_month     | :office    | false                | :month
   district_language_day     | :district  | false                | :day
-  office_day                | :office    | true                 | :day
   district_language_month   | :district  | false                | :month
+  office_day                | :office    | true                 | :day
   office_month              | :office    | true                 | :month
   district_day              | :district  | true                 | :day
   district_month            | :district  | true                 | :month

@@ -23,8 +23,8 @@ NARROW = [
     ("Day", "Office", True),
     ("Month", "Office", True),
     ("Day", "District", True),
-    ("Day", "Office", False),
     ("Month", "District", True),
+    ("Day", "Office", False),
     ("Month", "Office", False),
     ("Day", "District", False),
     ("Month", "District", False),
