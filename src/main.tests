@@ -1595,3 +1595,13 @@ test "a Somali writer leaves with other Somali comments, and not beside English 
     expect released() == ["{heading}\na\n", "{heading}\nb\n", "{heading}\nc\n"]
   })
 }
+
+test "words that their writer erased aren't saved, or quoted" with scenarios {
+  with_box(() => {
+    input = "I am Ana{"\u{8}".repeat(8)}Too cold\n"
+    result = run_command("drop box --office Oak --language en", input: input)
+    expect result.exit_code == 1 and result.stdout == "" and result.stderr.contains("erase")
+    expect not result.stderr.contains("Ana") and not result.stderr.contains("cold")
+    expect files_in("box/holding/waiting").is_empty()
+  })
+}
