@@ -104,6 +104,14 @@ fn drop(folder: Path, options: Drop) -> u8 {
   // Nothing is left to wait where another account could look.
   claim before io.save_new(_, _, _) { box.check_private(folder) returned _ }
 
+  // Nothing is saved if its writer may have erased some of it, by backspace, delete, Ctrl-U or
+  // Ctrl-W.
+  claim before io.save_new(_, _, _) {
+    any io.read_stdin returned typed {
+      every key in typed { key != 0x08 and key != 0x7f and key != 0x15 and key != 0x17 }
+    }
+  }
+
   // What was typed is filed under the kiosk's office and that office's district, and is promised
   // the box's crowd size.
   claim before waiting.add(_, origin, typed, promised) {
