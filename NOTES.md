@@ -35,6 +35,7 @@
 10. With or without `--by-district`, the same comments leave, with the same headings.
 11. My language is never withheld if my district, language and month make a crowd among the comments
     that no earlier step took.
+12. If my text has an erase key (U+0008, U+007F, U+0015 or U+0017), none of it is saved or quoted.
 
 ## Other rules
 - The crowd size is at least 2, and is fixed when the box is made. A later setup may add offices or
@@ -67,15 +68,16 @@
   the box aren't checked.
 - Setup follows the umask when it makes the box and box/released.
 - A drop is refused if its office isn't in the box, or if its text isn't UTF-8, or once tidied is
-  blank. Its length has no limit, and a release holds all the texts in memory.
+  blank. An erase key is reported ahead of those faults of the text. Its length has no limit, and a
+  release holds all the texts in memory.
 - A comment is blank if it has only spaces (including U+200B to U+200D, and U+2060), soft hyphens
   and direction marks (U+061C, U+200E, U+200F, U+202A to U+202E, and U+2066 to U+2069). Any other
   character counts, even an invisible one. A blank comment that's already waiting is still released.
-- A drop tidies a comment in this order. Byte-order marks and control characters (U+0000 to U+001F,
-  and U+007F to U+009F) are removed, except tabs and line endings. Line endings (CR, CR LF, vertical
-  tab, form feed, U+0085, U+2028 and U+2029) become LF. The text is put in NFC form, and space at
-  either end is removed. Joiners, soft hyphens and direction marks stay. A release delivers it as it
-  was saved.
+- A drop tidies a comment that has no erase key in this order. Byte-order marks and control
+  characters (U+0000 to U+001F, and U+0080 to U+009F) are removed, except tabs and line endings.
+  Line endings (CR, CR LF, vertical tab, form feed, U+0085, U+2028 and U+2029) become LF. The text
+  is put in NFC form, and space at either end is removed. Joiners, soft hyphens and direction marks
+  stay. A release delivers it as it was saved.
 - A language is ASCII letters, digits and hyphens, and its case is ignored. The names of offices and
   districts have to match exactly, so North and north are two districts. Setup refuses a name with
   any kind of space at either end.

@@ -25,10 +25,15 @@ Each comment is a text file with a random name, dated 1 January 2000:
 
     Nobody could translate.
 
-A drop removes control characters other than tabs and line endings, makes each line ending a
+**A kiosk has to do its own editing,** and send only the finished text. A drop refuses a comment
+that has an erase key in it: backspace (U+0008), delete (U+007F), Ctrl-U (U+0015) or Ctrl-W
+(U+0017). **Other editing keys aren't recognized,** such as the arrows, Ctrl-K, or a Delete key that
+sends an escape code. If a kiosk passes those on, the words that they were to remove reach staff.
+
+A drop removes the other control characters, except tabs and line endings, makes each line ending a
 newline, and puts the text in Unicode's NFC form. It refuses a comment that has only spaces, soft
-hyphens and direction marks. **Comments that an older program saved are delivered as they are,** so
-until those have left, read batches with `less` and not `cat`.
+hyphens and direction marks. **Comments that an older program saved are delivered as they are,**
+with any erased words, so until those have left, read batches with `less` and not `cat`.
 
 Any number of drops and releases may run at once. If a release dies, the next one finishes its work.
 The exit code is 0 for success, even if nothing could leave, 1 for a failure or a skipped file, 2
@@ -225,7 +230,8 @@ and delivers the batch.
 - The shuffle that picks a batch's file names and their order is only told how many comments there
   are. What names the batch itself is told nothing, and neither can read a file or the clock. That
   the names and the order are random, and give nothing away, is only tested.
-- A drop writes nothing but one new file in box/holding/waiting.
+- A drop writes nothing but one new file in box/holding/waiting, and nothing at all if its text has
+  one of the four erase keys.
 - A drop saves nothing, and a release changes nothing, until it has checked that box/holding and
   box/holding/waiting belong to this account and are closed to all others, and that only this
   account or root may write in the box. That's checked once in each run, and nothing watches the

@@ -1605,3 +1605,15 @@ test "words that their writer erased aren't saved, or quoted" with scenarios {
     expect files_in("box/holding/waiting").is_empty()
   })
 }
+
+test "an erase key is named as the fault, wherever it is and whatever else is wrong"
+    with scenarios {
+  with_box(() => {
+    key: u8 = each(0x08, 0x7f, 0x15, 0x17)
+    broken: List<u8> = [0xc3]  // This is half of a letter.
+    input = concat([each(copy "".bytes, copy "Ana".bytes, broken), [key], each("", "\ncold")])
+    expect run_command("drop box --office Oak --language en", input: input)
+      == refusal("the comment has an erase key in it: the kiosk has to do its own editing")
+    expect files_in("box/holding/waiting").is_empty()
+  })
+}

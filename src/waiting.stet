@@ -76,9 +76,16 @@ table is_blank(char: Char) -> Bool {
   else                                  => char.is_space()
 }
 
+// These are backspace, delete, Ctrl-U and Ctrl-W. Removing one would keep the words that it erased.
+fn is_erase_key(byte: u8) -> Bool { byte is 0x08 | 0x7f | 0x15 | 0x17 }
+
 // Kiosks differ in their line endings, byte-order marks and accents, which could give an office
 // away. And a control code could command a staff terminal.
 fn tidy(typed: [u8]) -> Text {
+  if typed.any(is_erase_key) {
+    fail error.other("the comment has an erase key in it: the kiosk has to do its own editing")
+  }
+
   raw = typed.utf8() else fail error.other("the comment isn't UTF-8")
 
   // Removal comes first, since it can bring together a CR and its LF, or a letter and its accent.

@@ -38,9 +38,14 @@ test "any text is saved with no control codes, and with one spelling" (typed: Te
   expect tidy(unicode.nfd(typed)) == text and tidy(text) == text
 }
 
-test "each character is removed, ends a line or stays, and none leaves a control code" {
+test "each character is refused, is removed, ends a line or stays, and none leaves a control code" {
   for code in 0..=0x10ffff {
     char = Char.of(u32(code)) else continue
+    if code is 0x08 | 0x7f | 0x15 | 0x17 {
+      expect tidy("a{char}b") fails error.Error(_)
+      continue
+    }
+
     text = tidy("a{char}b")
     expect has_no_control_codes(text)
     expect text == match code {
