@@ -1617,3 +1617,14 @@ test "an erase key is named as the fault, wherever it is and whatever else is wr
     expect files_in("box/holding/waiting").is_empty()
   })
 }
+
+test "a folder doesn't show that a month's crowd wrote before its office moved" with scenarios {
+  with_box(() => {
+    drop_comment("a", office: "Oak", day: "2025-05-01")
+    drop_comment("b", office: "Oak", day: "2025-05-02")
+    expect run_command("setup box --crowd 2 --office Oak=South") == CommandResult {}
+    expect run_command(by_district).exit_code == 0 and places() == ["South/a", "South/b"]
+    heading = "Office: Oak\nLanguage: en\nMonth: 2025-05\n"
+    expect released() == ["{heading}\na\n", "{heading}\nb\n"]
+  })
+}
