@@ -96,3 +96,10 @@ pub fn Layout.of(members: [Member], by_district: Bool) -> Layout {
 fn is_folder_name(name: Name) -> Bool {
   name.size <= max_name_bytes and not name.has('/') and not name.starts_with(".")
 }
+
+// Staff can't tell two crowds with the same heading apart by where they lie, whoever is in them.
+pub proof fn folders_tell_nothing_new(one: [Member], other: [Member], shown: Labels) {
+  require any member in one { member.labels() == shown }
+  require any member in other { member.labels() == shown }
+  claim Layout.of(one, true).folder_of(shown) == Layout.of(other, true).folder_of(shown)
+}
