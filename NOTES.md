@@ -1,13 +1,7 @@
 # Notes
 
 ## Open questions
-- **Whose folder gets the comments of an office that has moved to another district?** For now it's
-  the district that the office had when they were dropped, as in a `District:` heading. A crowd with
-  comments from both sides of the move lies at the top of the batch. So if the move falls within a
-  crowd's day, month, quarter or year, staff who know of it can tell which side the whole crowd is
-  on, which is more than rule 5 means them to know. The box keeps no record of moves, so a release
-  can't tell when that's so. Going by the office's present district would hide it, but would give a
-  manager comments from before the office was theirs.
+None.
 
 ## Rules that must always hold
 1. I'm never alone: in my batch, at least the chosen number of comments have exactly my labels.
@@ -30,8 +24,8 @@
 8. A dry run changes nothing, and the same release straight after it makes exactly the crowds that
    it listed, and the folders with their numbers of files. It never shows my words, or my labels if
    I would wait.
-9. A district's folder has only comments from that district's offices. By rules 1 and 5, it has all
-   of my crowd or none of it, and I'm in no folder if my place is withheld.
+9. My folder tells staff nothing that my heading and the present settings don't. So it has all of my
+   crowd or none of it, and I'm in no folder if my place is withheld.
 10. With or without `--by-district`, the same comments leave, with the same headings.
 11. My language is never withheld if my district, language and month make a crowd among the comments
     that no earlier step took.
@@ -39,7 +33,8 @@
 
 ## Other rules
 - The crowd size is at least 2, and is fixed when the box is made. A later setup may add offices or
-  move them. A waiting comment keeps the district that its office had when it was dropped.
+  move them. For its crowd and its heading, a waiting comment keeps the district that its office had
+  when it was dropped.
 - A comment is promised the crowd size that the settings gave when its drop began.
 - A release that's refused over a promise still delivers a batch that an earlier one had claimed,
   since that batch kept its promises. It doesn't report it.
@@ -88,9 +83,8 @@
   others, even if that strands a rare language. Comments that have left don't count toward a later
   crowd.
 - A release makes at most one new batch, with all of its crowds shuffled together.
-- With `--by-district`, a crowd lies at the top of the batch if its place is withheld, if its
-  comments were dropped in more than one district, or if its district's name has a slash, begins
-  with a dot or is longer than 255 bytes. Every other crowd is in its district's folder.
+- With `--by-district`, an office's district is the one that the settings give once the release has
+  its turn and has read the comments. If the settings have been lost by then, it fails.
 - A district's folder has the batch's own permissions, so any of the staff can read it. A release
   fails, and keeps its comments, on a disk that refuses a folder's name or takes two names for one.
 - A claimed batch is delivered as it was laid out, whatever options the next release has.

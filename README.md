@@ -93,11 +93,12 @@ comments. It doesn't find out whether there's room to write a batch.
 as in box/released/batch-…/North/….txt. The same comments leave, with the same headings. The folders
 have the batch's own times and permissions, so any of the staff can read any of them.
 
-A folder is named exactly as its district is, and has whole crowds. **These crowds lie at the top of
-the batch,** in no folder:
+A folder is named exactly as its district is, and has whole crowds. A crowd that's headed
+`District:` goes by its heading. One that's headed `Office:` goes by the district that the settings
+give that office at the release, wherever its comments were dropped. So a manager may get comments
+from before the office was theirs. **These crowds lie at the top of the batch,** in no folder:
 - One with `Place: (withheld)`, since a folder would give its place away.
-- An office's crowd with comments from before and after that office moved to another district. Two
-  folders would split it. Otherwise a comment goes by the district that it was dropped in.
+- One whose office isn't in the settings.
 - One whose district's name has a slash, begins with a dot, or is longer than 255 bytes.
 
 With `--dry-run` too, each folder gets a line with its number of files, before the totals:
@@ -167,8 +168,8 @@ damaged batch can't be put in a new crowd, so it never reaches staff unless that
 - When a batch arrived. A release right after each drop shows when one of its comments was written,
   so release on a schedule, such as weekly. That also gives sharper labels.
 - That a blurred comment had no sharper crowd, which staff can work out from the rules.
-- With `--by-district`, whether a whole crowd was dropped before or after its office moved to
-  another district. Leave the option out for a release whose labels could span such a move.
+- What a `District:` heading says of a move. It's the district that its comments were dropped in, so
+  if that district gained its first office or lost its last, staff can tell on which side they fall.
 - The disk's free space, which shows each drop to anyone who can run `df` on that machine.
 - What was waiting while box/holding was open to others. Closing it doesn't stop someone who still
   has it open or is watching it.
@@ -198,11 +199,11 @@ and delivers the batch.
   default.
 
 **Districts' folders**
-- A comment is only given the folder of the district that it was dropped in, and gets none if its
-  place is withheld. Comments with the same labels are given the same folder, or none.
-- With `--by-district`, every crowd is given its district's folder, apart from the three kinds that
-  are listed above. Without it, none is. The option plays no part in who leaves, or with which
-  labels.
+- Under the same settings, crowds with the same labels are given the same folder, or none, whoever
+  is in them and wherever they were dropped.
+- With `--by-district`, every crowd is given the folder of its heading's district, or of the one
+  that the settings last read give its office, apart from the three kinds that are listed above.
+  Without it, none is. The option plays no part in who leaves, or with which labels.
 - A batch has no other folders. That each file lands in the folder that it was given is only tested.
 
 **A dry run**
@@ -252,6 +253,7 @@ and delivers the batch.
 - That a release makes the crowds and folders that its dry run listed, even after an earlier one was
   killed.
 - That a damaged claim is reported and nothing is changed, and both ways to go on.
+- That a release goes by an office's move if it has any comment whose drop began after it.
 - That a claimed batch keeps its folders, or its lack of them, whatever the next release's options.
 - The exact order of the blurs, which is compared with two slow models.
 - That a drop, or a release with nothing to deliver, changes no name, size or time of change that

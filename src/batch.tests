@@ -17,7 +17,7 @@ fn members(texts: [Text]) -> List<Member> {
   })
 }
 
-fn write_flat(batch: [Member]) { write("batch", batch, Layout.of(batch, by_district: false)) }
+fn write_flat(batch: [Member]) { write("batch", batch, Layout.flat()) }
 
 fn details(path: Path) -> unix.Metadata {
   file_details.metadata(path, follow: false) else panic("it's missing")
@@ -61,7 +61,7 @@ test "districts' folders are like the batch's own, and inodes follow the names a
   districts: List<Name> = ["South", "Hill/Dale", "North"]
   var batch = members(List.filled_by(21, index => "text {index}"))
   for index, edit member in batch { member.comment.origin.district = districts[index % 3] }
-  write("batch", batch, Layout.of(batch, by_district: true))
+  write("batch", batch, Layout.of(batch, Map()))
   uniform = FileTime.of(Date { year: 2000, month: 1, day: 1 }.start_of_day())
   folders = [details("batch"), details("batch/North"), details("batch/South")]
   expect folders.all(made => (made.mode, made.modified, made.accessed) == (0o755, uniform, uniform))

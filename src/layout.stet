@@ -1,7 +1,7 @@
 // Decides which of a batch's crowds lie in a district's folder. Staff see a folder as they do a
-// label, so it's chosen for a whole crowd, and never for one comment.
+// label, so it's chosen by the crowd's heading and the settings alone.
 import ./crowds { Member }
-import ./labels { Labels, Name }
+import ./labels { Labels, Name, Place }
 
 const max_name_bytes = 255
 
@@ -13,84 +13,46 @@ pub fn Layout.folder_of(self, shown: Labels) -> Name? { @folders.get(shown) }
 // The name of each folder, once.
 pub fn Layout.names(self) -> List<Name> { Set.of(@folders.values()).keys().sorted() }
 
-// Whether these labels allow a folder, and the name may be one's.
-spec fn may_be_in(shown: Labels, name: Name) -> Bool {
-  shown.place != :withheld and name.size <= 255 and not name.has('/') and not name.starts_with(".")
+// Whether `name` is the folder for this heading, if `districts` gives each office's district.
+spec fn belongs_in(shown: Labels, districts: Map<Name, Name>, name: Name) -> Bool {
+  is_its_district = shown.place == :district(name)
+    or (shown.place is :office(office) and districts.get(office) == name)
+
+  is_its_district and name.size <= 255 and not name.has('/') and not name.starts_with(".")
 }
 
-// Whether `name` is the folder for the members that have these labels.
-spec fn belongs_in(members: [Member], shown: Labels, name: Name) -> Bool {
-  may_be_in(shown, name)
-    and (any member in members { member.labels() == shown })
-    and every member in members {
-      if member.labels() == shown { member.comment.origin.district == name }
-    }
-}
-
-// Each crowd that may have a folder has one, if they were asked for, and there are no others.
-pub spec fn Layout.is_for(self, members: [Member], by_district: Bool) -> Bool {
+// Each crowd that may have a folder has it, and there are no others.
+pub spec fn Layout.is_for(self, members: [Member], districts: Map<Name, Name>) -> Bool {
   every shown: Labels, name: Name {
-    (@folder_of(shown) == name) == (by_district and belongs_in(members, shown, name))
+    (@folder_of(shown) == name)
+      == (belongs_in(shown, districts, name) and any member in members { member.labels() == shown })
   }
 }
 
-// A folder has nobody from another district, and nobody whose place is withheld.
-pub spec fn Layout.misplaces_nobody(self, members: [Member]) -> Bool {
-  every member in members {
-    if @folder_of(member.labels()) is some(name) {
-      name == member.comment.origin.district and member.blur.area != :withheld
-    }
-  }
-}
+pub fn Layout.flat() -> Layout { Layout { folders: Map() } }
 
-pub fn Layout.of(members: [Member], by_district: Bool) -> Layout {
-  claim result.is_for(members, by_district)
-  claim result.misplaces_nobody(members)
+pub fn Layout.of(members: [Member], districts: Map<Name, Name>) -> Layout {
+  claim result.is_for(members, districts)
 
   var folders = Map<Labels, Name>()
-  if not by_district { return Layout { folders } }
-  for done, member in members {
-    invariant every shown: Labels {
-      if folders.get(shown) is some(name) {
-        may_be_in(shown, name) and any other in members { other.labels() == shown }
-      }
-    }
-
-    invariant every other in members[..done] {
-      if may_be_in(other.labels(), other.comment.origin.district) { folders.has(other.labels()) }
-    }
-
-    invariant every shown: Labels, name: Name {
-      if folders.has(shown) and belongs_in(members, shown, name) { folders.get(shown) == name }
-    }
-
+  for member in members {
     shown = member.labels()
-    district = member.comment.origin.district
-    if shown.place != :withheld and is_folder_name(district) { folders[shown] = district }
-  }
-
-  // An office's crowd has two districts if the office moved while it waited. Two folders would
-  // split that crowd, and show who wrote before the move.
-  for done, member in members {
-    invariant every shown: Labels {
-      if folders.get(shown) is some(name) {
-        may_be_in(shown, name) and any other in members { other.labels() == shown }
-      }
+    if district_of(shown.place, districts) is some(name) and is_folder_name(name) {
+      folders[shown] = name
     }
-
-    invariant every other in members[..done] {
-      if folders.get(other.labels()) is some(name) { name == other.comment.origin.district }
-    }
-
-    invariant every shown: Labels, name: Name {
-      if belongs_in(members, shown, name) { folders.get(shown) == name }
-    }
-
-    shown = member.labels()
-    if folders.get(shown) != member.comment.origin.district { _ = folders.swap_remove(shown) }
   }
 
   Layout { folders }
+}
+
+// It isn't told the district that a comment was dropped in, which would date it if its office
+// moved.
+fn district_of(place: Place, districts: Map<Name, Name>) -> Name? {
+  match place {
+    :office(office) => districts.get(office)
+    :district(district) => district
+    :withheld => none
+  }
 }
 
 fn is_folder_name(name: Name) -> Bool {
@@ -98,8 +60,13 @@ fn is_folder_name(name: Name) -> Bool {
 }
 
 // Staff can't tell two crowds with the same heading apart by where they lie, whoever is in them.
-pub proof fn folders_tell_nothing_new(one: [Member], other: [Member], shown: Labels) {
+pub proof fn folders_tell_nothing_new(
+  one: [Member],
+  other: [Member],
+  districts: Map<Name, Name>,
+  shown: Labels,
+) {
   require any member in one { member.labels() == shown }
   require any member in other { member.labels() == shown }
-  claim Layout.of(one, true).folder_of(shown) == Layout.of(other, true).folder_of(shown)
+  claim Layout.of(one, districts).folder_of(shown) == Layout.of(other, districts).folder_of(shown)
 }

@@ -19,7 +19,7 @@ test "lines are sorted by the bytes after the size" {
   ]
 }
 
-expect Listing.of(Plan { leaving: [], staying: [] }, Layout { folders: Map() }).lines()
+expect Listing.of(Plan { leaving: [], staying: [] }, Layout.flat()).lines()
   == ["0 would leave, 0 would wait"]
 
 test "folders are sorted by the bytes of their names" {

@@ -29,8 +29,11 @@ claim before batch.write(_, members, _) {
   any closed_through(_) returned through { crowds.only_widens_closed(members, through) }
 }
 
-// And no folder has a comment from another district, or gives away a place that was withheld.
-claim before batch.write(_, members, layout) { layout.misplaces_nobody(members) }
+// And if it has folders, they tell staff nothing that the headings and the settings don't.
+claim before batch.write(_, members, layout) {
+  layout.folders.is_empty()
+    or (last box.read_settings returned settings and layout.is_for(members, settings.districts))
+}
 
 // No other code changes a file, so the claims on these four cover every change.
 claim never uses files except [files.read, box.set_up, drop, release.run, release.preview]

@@ -1260,15 +1260,38 @@ test "a district whose comments all wait gets no folder" with scenarios {
   })
 }
 
-test "an office's move doesn't split its crowd, or take it to the new district" with scenarios {
+test "an office's move takes its crowds whole to the new district" with scenarios {
   with_box(() => {
     for text in ["a", "b"] { drop_comment(text, office: "Oak") }
     for text in ["c", "d"] { drop_comment(text, office: "Oak", language: "so") }
     expect run_command("setup box --crowd 2 --office Oak=South") == CommandResult {}
     late = each(1, 2)
     for _ in 0..late { drop_comment("e", office: "Oak") }
-    expect run_command(by_district).exit_code == 0 and district_folders() == ["North"]
-    expect places().join(" ") == "/a /b {"/e ".repeat(late)}North/c North/d"
+    expect run_command(by_district).exit_code == 0 and district_folders() == ["South"]
+    expect places().join(" ") == "South/a South/b South/c South/d{" South/e".repeat(late)}"
+  })
+}
+
+test "a comment that's dropped after its office moved never lands in the old district"
+    with scenarios {
+  with_box(() => {
+    for text in ["a", "b"] { drop_comment(text, office: "Oak") }
+    operation = each(1..=most_operations)
+    (result, meanwhile) = sim.pause_at_file_operation(
+      operation,
+      1m,
+      () => run_command(by_district),
+      _ => {
+        moved = run_command("setup box --crowd 2 --office Oak=South")
+        drop_comment("late", office: "Oak")
+        moved
+      },
+    )
+
+    if operation == most_operations { expect meanwhile is none }  // So no point was left out.
+    expect result.exit_code == 0 and (meanwhile is none or meanwhile == CommandResult {})
+    expect places().join(" ") is "South/a South/b South/late" | "South/a South/b"
+      | "North/a North/b"
   })
 }
 
@@ -1410,7 +1433,7 @@ test "a dry run lists no folder of a batch that's already claimed" with scenario
 
 type CardNumber = Int where 0 <= it < 14
 
-test "whenever an office moves, the listed folders are made, and each has whole crowds of its own" (
+test "whenever an office moves, the listed folders are made, and follow headings and settings" (
   cards: Cards,
   moved_at: CardNumber,
 ) with scenarios {
@@ -1445,8 +1468,16 @@ test "whenever an office moves, the listed folders are made, and each has whole 
     found = released_crowds()
     expect Set.of(found.map(((_, heading), _) => heading)).size == found.size
     for (folder, heading), texts in found {
-      is_known = not heading.starts_with("Place: ") and texts.all(text => text == texts[0])
-      expect within_batch(folder) == if is_known { texts[0] } else { "" }
+      expect within_batch(folder) == match heading.lines()[0] {
+        "Office: Elm" | "District: North" => "North"
+        "Office: Pier" | "District: South" => "South"
+        "Office: Oak" => if moved_at < cards.size { "South" } else { "North" }
+        else => ""
+      }
+
+      if heading.starts_with("District: ") {
+        expect texts.all(text => text == within_batch(folder))
+      }
     }
 
     // The same comments leave without the option, with the same headings.

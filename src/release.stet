@@ -79,7 +79,9 @@ fn use_turn(turn: Turn, crowd_size: CrowdSize, through: Date?, by_district: Bool
   }
 
   // The option only decides where they lie in the batch.
-  claim before make_claim(_, members, layout) { layout.is_for(members, by_district) }
+  claim before make_claim(_, members, layout) {
+    is_laid_out(layout, turn.folder, members, by_district)
+  }
 
   // If the plan chose anyone, a release only succeeds by delivering them.
   claim if succeeds {
@@ -102,7 +104,8 @@ fn use_turn(turn: Turn, crowd_size: CrowdSize, through: Date?, by_district: Bool
   found = waiting.read_all(turn, claimed: Set())
   plan = plan_or_refuse(found.comments, crowd_size, through)
   if not plan.leaving.is_empty() {
-    make_claim(turn, plan.leaving, Layout.of(plan.leaving, by_district)) catch e {
+    layout = lay_out(turn, plan.leaving, by_district)
+    make_claim(turn, plan.leaving, layout) catch e {
       discard_unfinished(turn) catch _ {}  // The next release tries again, and `e` says more.
       fail e
     }
@@ -119,6 +122,23 @@ fn plan_or_refuse(comments: [Comment], crowd_size: CrowdSize, through: Date?) ->
   }
 
   crowds.plan(comments, crowd_size, through)
+}
+
+// It reads the settings afresh, since an office may have moved while this release waited its turn.
+fn lay_out(turn: Turn, members: [Member], by_district: Bool) -> Layout {
+  if not by_district { return Layout.flat() }
+  Layout.of(members, box.read_settings(turn.folder).districts)
+}
+
+// The layout has folders only if they were asked for, and then goes by the box's latest settings.
+spec fn is_laid_out(layout: Layout, folder: Path, members: [Member], by_district: Bool) -> Bool {
+  if by_district {
+    last box.read_settings(from) returned settings
+      and from == folder
+      and layout.is_for(members, settings.districts)
+  } else {
+    layout.folders.is_empty()
+  }
 }
 
 // Finds what `run` would put in its new batch.
@@ -152,8 +172,9 @@ pub fn preview(folder: Path, wait: Duration, through: Date?, by_district: Bool) 
   // And the folders that a release would put them in.
   claim if succeeds {
     any crowds.plan returned plan {
-      any Layout.of returned layout {
-        layout.is_for(plan.leaving, by_district) and result.listing.has_folders_of(plan, layout)
+      any lay_out returned layout {
+        is_laid_out(layout, folder, plan.leaving, by_district)
+          and result.listing.has_folders_of(plan, layout)
       }
     }
   }
@@ -168,7 +189,7 @@ pub fn preview(folder: Path, wait: Duration, through: Date?, by_district: Bool) 
 
   found = waiting.read_all(turn, claimed)
   plan = plan_or_refuse(found.comments, crowd_size, through)
-  listing = Listing.of(plan, Layout.of(plan.leaving, by_district))
+  listing = Listing.of(plan, lay_out(turn, plan.leaving, by_district))
   Preview { listing, problems: found.problems }
 }
 

@@ -19,6 +19,9 @@ FOLDERS += ["-x", "~", "*", "a\\b", "C:", "CON", "St. Ann.", "a.txt", "manifest.
 NO_FOLDERS = ["Hill/Dale", "/", "../up", "North/", ".", "..", ".west", "x" * 256, "\u00e9" * 128]
 DISTRICTS = FOLDERS + NO_FOLDERS + [f"D{number}" for number in range(PLAIN)]
 
+# Each district has two offices, but the settings lack every seventh office.
+OFFICES = {f"O{n}": DISTRICTS[n // 2] for n in range(2 * len(DISTRICTS)) if n % 7 != 6}
+
 
 def run(*arguments):
     return subprocess.check_output([PROGRAM, *arguments], text=True, umask=0o077)
@@ -31,7 +34,7 @@ def details(path):
 
 def release(box, origins, *options):
     """Returns a dry run's lines, and the batch that then leaves. Each text is a position."""
-    run("setup", box, f"--crowd={CROWD}", "--office=O0=North")
+    run("setup", box, f"--crowd={CROWD}", *[f"--office={o}={d}" for o, d in OFFICES.items()])
     for number, origin in enumerate(origins):
         saved = json.dumps({"origin": origin, "text": str(number), "promised": CROWD})
         Path(f"{box}/holding/waiting/{number:032x}.json").write_text(saved)
@@ -42,7 +45,7 @@ def release(box, origins, *options):
 
 
 def check(box, origins):
-    """Returns the names of the folders, and the headings of the crowds at the top."""
+    """Returns the names of the folders, and the contents of the files at the top."""
     listed, batch = release(box, origins, "--by-district")
 
     # This comes first, since listing a folder changes its time of access.
@@ -52,15 +55,10 @@ def check(box, origins):
     assert {path.name for path in batch.iterdir() if path.is_dir()} == set(sizes)
 
     files = {path: path.read_text() for path in batch.rglob("*") if path.is_file()}
-    crowds = collections.defaultdict(list)
     for path, contents in files.items():
-        heading, text = contents.split("\n\n")
-        folder = "/".join(path.relative_to(batch).parts[:-1])
-        crowds[heading].append((folder, origins[int(text)]["district"]))
-    for heading, members in crowds.items():
-        [district, *others] = {district for _, district in members}
-        is_at_top = others or heading.startswith("Place: ") or district in NO_FOLDERS
-        assert {folder for folder, _ in members} == {"" if is_at_top else district}, heading
+        kind, name = contents.split("\n")[0].split(": ", 1)
+        district = {"Office": OFFICES.get(name, ""), "District": name, "Place": ""}[kind]
+        assert path.parent == (batch if district in NO_FOLDERS else batch / district), contents
 
     # The times that can't be set follow the names, from one folder to another.
     changed = [path.stat().st_ctime_ns for path in sorted(files, key=lambda path: path.name)]
@@ -72,11 +70,11 @@ def check(box, origins):
     assert set(made) == set(sizes)
     lines = [f"{made[name]}\tFolder: {name}" for name in sorted(made, key=str.encode)]
     assert listed == plain_listed[:-1] + lines + plain_listed[-1:]
-    return set(made), [heading for heading, members in crowds.items() if not members[0][0]]
+    return set(made), [contents for path, contents in files.items() if path.parent == batch]
 
 
 def draw_origin(rng):
-    """Each district has two offices. A few of the second ones' comments are from before a move."""
+    """A few comments from each district's second office are from before a move."""
     office = rng.randrange(2 * len(DISTRICTS))
     has_moved = office % 2 == 1 and rng.random() < 0.1
     return {
@@ -89,8 +87,8 @@ def draw_origin(rng):
 
 rng = random.Random(1)
 folders, at_top = check("large", [draw_origin(rng) for _ in range(COUNT)])
-assert folders >= set(FOLDERS) and any(heading.startswith("Place: ") for heading in at_top)
+assert folders >= set(FOLDERS) and any(contents.startswith("Place: ") for contents in at_top)
 
 # A small batch is synced in another way than a large one.
-small = [{**draw_origin(rng), "office": name, "district": name} for name in ("North", "South")]
-assert check("small", small * CROWD) == ({"North", "South"}, [])
+small = [{**draw_origin(rng), "office": name, "district": OFFICES[name]} for name in ("O0", "O4")]
+assert check("small", small * CROWD) == ({"North", "East Bay"}, [])
