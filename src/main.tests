@@ -1659,3 +1659,13 @@ test "a folder doesn't show that a month's crowd wrote before its office moved" 
     expect released() == ["{heading}\na\n", "{heading}\nb\n"]
   })
 }
+
+test "setup makes no second district that looks like the first" with scenarios {
+  with_box(() => {
+    before = files_in("box")
+    (first, second) = each(("North", "North\u{200b}"), ("R\u{e9}gion", "Re\u{301}gion"))
+    result = run_command("setup box --crowd 2 --office Elm={first} --office Oak={second}")
+    expect result.exit_code == 2 and result.stderr.contains("--office")
+    expect files_in("box") == before
+  })
+}
