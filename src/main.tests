@@ -1669,3 +1669,40 @@ test "setup makes no second district that looks like the first" with scenarios {
     expect files_in("box") == before
   })
 }
+
+// A part of a name, as it may be pasted, and what it adds at an end of the name or inside it.
+table NamePart | pasted: Str        | at_end: Str | inside: Str {
+  letter       | "N"                | "N"         | "N"
+  accent       | "\u{e9}"           | "\u{e9}"    | "\u{e9}"
+  split        | "e\u{301}"         | "\u{e9}"    | "\u{e9}"
+  syllable     | "\u{1112}\u{1161}" | "\u{d558}"  | "\u{d558}"
+  angstrom     | "\u{212b}"         | "\u{c5}"    | "\u{c5}"
+  ligature     | "\u{fb01}"         | "\u{fb01}"  | "\u{fb01}"
+  space        | " "                | ""          | " "
+  wide_space   | "\u{3000}"         | ""          | "\u{3000}"
+  no_width     | "\u{200b}"         | ""          | "\u{200b}"
+  joiner       | "\u{200c}"         | ""          | "\u{200c}"
+  word_joiner  | "\u{2060}"         | ""          | "\u{2060}"
+  soft_hyphen  | "\u{ad}"           | ""          | "\u{ad}"
+  mark         | "\u{feff}"         | ""          | ""
+}
+
+test "setup accepts a name's plain spelling, and no other" (
+  first: NamePart,
+  middle: NamePart,
+  last: NamePart,
+) with scenarios {
+  pasted = "{first.pasted}a{middle.pasted}b{last.pasted}"
+  plain = "{first.at_end}a{middle.inside}b{last.at_end}"
+  (before, after) = each(("", "=North"), ("Elm=", ""))
+  on_new_machine(() => {
+    command = "setup box --crowd 2 --office '{before}{plain}{after}'"
+    result = run_command("{command} --office '{before}{pasted}{after}'")
+    if pasted != plain {
+      expect result.exit_code == 2 and result.stderr.contains("--office") and mode_of("box") is none
+    }
+
+    expect (result == CommandResult {}) == (pasted == plain)
+    expect run_command(command) == CommandResult {}
+  })
+}
