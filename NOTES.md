@@ -74,8 +74,9 @@ None.
   is put in NFC form, and space at either end is removed. Joiners, soft hyphens and direction marks
   stay. A release delivers it as it was saved.
 - A language is ASCII letters, digits and hyphens, and its case is ignored. The names of offices and
-  districts have to match exactly, so North and north are two districts. Setup refuses a name with
-  any kind of space at either end.
+  districts have to match exactly, so North and north are two districts.
+- Setup checks only the names that it's given. So an office whose saved name it would now refuse can
+  still take drops, but can't be moved.
 - A comment is dated by the kiosk's time zone, unless `--date` gives a day, which may be any.
 - A drop that exits with 0 has been kept. One that fails or is killed may have been, so trying again
   can add a second comment. Two drops with the same words are two comments.

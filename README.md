@@ -35,6 +35,13 @@ newline, and puts the text in Unicode's NFC form. It refuses a comment that has 
 hyphens and direction marks. **Comments that an older program saved are delivered as they are,**
 with any erased words, so until those have left, read batches with `less` and not `cat`.
 
+Setup refuses an office's or a district's name that begins or ends with a space, a zero-width space
+or joiner, a soft hyphen or a direction mark, has a byte-order mark, or isn't in NFC form. **Other
+look-alikes aren't caught,** such as a Cyrillic letter for a Latin one, or an invisible character
+inside a name, and they make two offices or districts. Names that a box or a waiting comment already
+has keep working as they're spelled. To join two such districts, run setup with the right name for
+each of their offices. Comments that are waiting keep the old name for their crowds.
+
 Any number of drops and releases may run at once. If a release dies, the next one finishes its work.
 The exit code is 0 for success, even if nothing could leave, 1 for a failure or a skipped file, 2
 for a bad command line, and 3 if another release outlasted `--wait`. It's 101 or 141 if a release
@@ -265,7 +272,8 @@ and delivers the batch.
   compare NFC with Python's.
 - That a good drop or release is accepted.
 - That a release that's refused over a promise names the largest, and keeps every waiting comment.
-- Setup, including its closing of open folders and its check of promises, and the command line.
+- Setup, including its closing of open folders and its checks of promises and names, and the command
+  line.
 - Size. The tests release 20,000 comments. By hand, 300,000 took under a minute and 300 MB, with
   or without `--widen` and `--by-district`, and a dry run of them took 3 s.
 

@@ -49,7 +49,19 @@ data Setup {
   offices: Offices,  // an office and its district
 }
 
-type Offices = List<(Name, Name)> where not it.is_empty(), "is needed"
+type Offices = List<(NewName, NewName)> where not it.is_empty(), "is needed"
+
+// Two spellings of a name would split its crowds. Name itself allows more, so that every name
+// that's been saved can still be read.
+type NewName = Name
+  where is_plain(it),
+    "needs names in NFC form, with no byte-order mark, and no space at either end, even a hidden one"
+
+fn is_plain(name: Str) -> Bool {
+  name == unicode.trim_where(name, waiting.is_blank)
+    and not name.contains("\u{feff}")
+    and name == unicode.nfc(name)
+}
 
 data Drop {
   office: Name,    // the kiosk's office
@@ -76,13 +88,8 @@ Drop is cli.Cli {
 fn local_today() -> Date { zone.local(system.time_zone()).to_local(Clock.now()).date }
 
 fn set_up(folder: Path, options: Setup) -> u8 {
-  districts = Map.of_pairs(options.offices)
+  districts: Map<Name, Name> = Map.of(options.offices, ((office, district)) => (office, district))
   for (office, district) in options.offices {
-    // Name only rules out ASCII spaces, so that every name that's been saved can still be read.
-    if office != unicode.trim(office) or district != unicode.trim(district) {
-      return cli.report(cli.invalid("crowds", "--office needs names with no space at either end"))
-    }
-
     if districts[office] != district {
       return cli.report(cli.invalid("crowds", "the office {office} is in two districts"))
     }

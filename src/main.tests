@@ -1706,3 +1706,26 @@ test "setup accepts a name's plain spelling, and no other" (
     expect run_command(command) == CommandResult {}
   })
 }
+
+test "no name may begin or end with a character that would make an empty comment" {
+  for code in 0..=0x10ffff {
+    char = Char.of(u32(code)) else continue
+    if char.is_unsafe_to_print() { continue }  // No Name has one.
+    is_empty = "{char}".is_blank() or code is 0xad | 0xfeff
+    for name in ["{char}1", "1{char}"] {
+      expect is_plain(name) == (not is_empty and name == unicode.nfc(name))
+    }
+  }
+}
+
+test "a box that already has a name that setup now refuses keeps working" with scenarios {
+  with_box(() => {
+    name = each("North\u{200b}", "\u{ad}North", "No\u{feff}rth", "Re\u{301}gion")
+    write_file(settings_path, "\{\"crowd_size\":2,\"districts\":\{\"{name}\":\"{name}\"}}")
+    drop_comment("a", office: name)
+    expect run_command(setup) == CommandResult {}
+    drop_comment("b", office: name)
+    expect run_command(by_district).exit_code == 0 and places() == ["{name}/a", "{name}/b"]
+    expect released().all(file => file.starts_with("Office: {name}\n"))
+  })
+}

@@ -68,7 +68,7 @@ table is_removed(char: Char) -> Bool {
 }
 
 // A comment needs some other character. Beside one, these stay.
-table is_blank(char: Char) -> Bool {
+pub table is_blank(char: Char) -> Bool {
   '\u{200b}'..='\u{200d}' or '\u{2060}' => true               // These have no width.
   '\u{ad}'                              => true               // This is the soft hyphen.
   '\u{61c}' or '\u{200e}' or '\u{200f}' => true               // These are direction marks,

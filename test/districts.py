@@ -34,7 +34,11 @@ def details(path):
 
 def release(box, origins, *options):
     """Returns a dry run's lines, and the batch that then leaves. Each text is a position."""
-    run("setup", box, f"--crowd={CROWD}", *[f"--office={o}={d}" for o, d in OFFICES.items()])
+    run("setup", box, f"--crowd={CROWD}", "--office=O0=North")
+
+    # These are written directly, since one name isn't in NFC form, as an older box's may not be.
+    settings = {"crowd_size": CROWD, "districts": OFFICES}
+    Path(f"{box}/holding/settings.json").write_text(json.dumps(settings))
     for number, origin in enumerate(origins):
         saved = json.dumps({"origin": origin, "text": str(number), "promised": CROWD})
         Path(f"{box}/holding/waiting/{number:032x}.json").write_text(saved)
