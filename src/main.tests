@@ -1729,3 +1729,37 @@ test "a box that already has a name that setup now refuses keeps working" with s
     expect released().all(file => file.starts_with("Office: {name}\n"))
   })
 }
+
+test "a dry run keeps languages together, and sorts moved and unknown offices" with scenarios {
+  on_new_machine(() => {
+    south = "--office Pier=South --office Quay=South"
+    expect run_command("setup box --crowd 3 --office Elm=North --office Oak=North {south}")
+      == CommandResult {}
+    origins = [
+      "Oak North so 05-06, Elm North so 05-07, Elm North so 05-20",
+      "Oak North en 05-06, Oak North en 05-06",
+      "Pier North en 07-01, Pier North en 07-02, Pier North en 07-02",
+      "Quay North en 08-04, Quay South en 08-04, Quay South en 08-04, Quay South en 08-04",
+      "Fen West en 09-01, Fen West en 09-01, Fen West en 09-01",
+      "Pier North es 10-01, Elm North es 10-01, Oak North es 10-01",
+      "Elm North en 11-03, Elm North so 11-03, Elm North vi 11-03",
+    ]
+
+    for index, line in origins.join(",").split(',').list() {
+      [office, district, language, day] = line.words().list() else panic("expected four words")
+      place = "\"office\":\"{office}\",\"district\":\"{district}\""
+      origin = "\{{place},\"language\":\"{language}\",\"day\":\"2025-{day}\"}"
+      saved = "\{\"origin\":{origin},\"text\":\"a\",\"promised\":3}"
+      write_file("box/holding/waiting/{index.zero_pad(32)}.json", saved)
+    }
+
+    stdout = "3\tDistrict: North\tLanguage: es\tDay: 2025-10-01\n"
+      + "3\tDistrict: North\tLanguage: so\tMonth: 2025-05\n"
+      + "3\tOffice: Elm\tLanguage: (withheld)\tDay: 2025-11-03\n"
+      + "3\tOffice: Fen\tLanguage: en\tDay: 2025-09-01\n"
+      + "3\tOffice: Pier\tLanguage: en\tMonth: 2025-07\n"
+      + "4\tOffice: Quay\tLanguage: en\tDay: 2025-08-04\n"
+      + "9\tFolder: North\n7\tFolder: South\n19 would leave, 2 would wait\n"
+    expect dry_run("--by-district") == CommandResult { stdout }
+  })
+}
