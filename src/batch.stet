@@ -67,15 +67,23 @@ pub data Contents { comments: Size, folders: List<Path> }
 
 // It opens no file, since that would change the file's time of access.
 pub fn survey(batch: Path) -> Contents {
-  entries = io.walk(batch, _ => true)
-  inner = entries.filter(entry => entry.stat.kind is :folder).map(entry => entry.path)
-  Contents { comments: entries.count(is_comment), folders: inner + [batch] }
+  var found = Contents { comments: 0, folders: [] }
+  found.add_folder(batch)
+  found
 }
 
 // Nothing else can stand in for a comment that's missing, such as a backup or an emptied file.
-fn is_comment(entry: io.WalkEntry) -> Bool {
-  name = entry.name.cut_last('/').1 else entry.name
-  entry.stat.kind is :file and entry.stat.size > 0 and is_random_name(name, ".txt")
+fn Contents.add_folder(edit self, folder: Path) {
+  @folders.push(folder)
+  for name in io.list_names(folder) {
+    path: Path = "{folder}/{name}"
+    details = file_details.metadata(path, follow: false) else continue
+    if details.kind is :folder {
+      @add_folder(path)
+    } else if details.kind is :file and details.size > 0 and is_random_name(name, ".txt") {
+      @comments += 1
+    }
+  }
 }
 
 // Listing a folder changes its time of access, so this comes after a batch's last survey.

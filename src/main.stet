@@ -55,7 +55,7 @@ type Offices = List<(NewName, NewName)> where not it.is_empty(), "is needed"
 // that's been saved can still be read.
 type NewName = Name
   where is_plain(it),
-    "needs names in NFC form, with no byte-order mark, and no space at either end, even a hidden one"
+    "needs names in NFC form, with no byte-order mark, and no space at either end, even hidden"
 
 fn is_plain(name: Str) -> Bool {
   name == unicode.trim_where(name, waiting.is_blank)
