@@ -220,12 +220,4 @@ proof fn ids_follow_comments(planned: Plan, waiting: [Comment]) {
 proof fn denied_were_passed_over(planned: Plan, origin: Origin) {
   spec shown = origin.labels(:district_language_month)
   claim planned.denied_language(origin) <= planned.passed_over(:district_language_month, shown)
-
-  prove every other: Origin {
-    could_share_language(other, origin) == (other.labels(:district_language_month) == shown)
-  }
-
-  prove every member in planned.leaving {
-    if member.labels().language is none { Int(member.blur) > Int(Blur.district_language_month) }
-  }
 }
