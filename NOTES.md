@@ -11,8 +11,8 @@ None.
    or lose power. (The exceptions are below: a batch that a power cut takes back, and a claim
    that something else damages once my original has gone.)
 3. If my group is too small, my comment keeps waiting, however old it is. If it's large enough, the
-   next release takes it, unless the settings would break someone's promise. (A quarter's or a
-   year's group needs a release with `--widen`, for which that period is closed.)
+   next release takes it, unless the settings would break someone's promise, or a claim is damaged.
+   (A quarter's or a year's group needs a release with `--widen`, for which that period is closed.)
 4. My labels are true, and are blurred only if sharper ones would have left me without a crowd. I
    get a quarter or a year only when that period is closed, and no earlier step gave me a crowd.
 5. In a batch, nothing but the labels and my words says where or when I wrote: not the file's name,
@@ -50,8 +50,9 @@ None.
 - The box doesn't remember what was closed. A comment that's dropped late into a closed period is
   treated like any other.
 - A dry run leaves a claimed batch undelivered. Its comments are in no line and neither total, and
-  their files and promises aren't checked, since a release would remove them first. Standard error
-  says that a batch is still to be delivered, even if the dry run is then refused over a promise.
+  their originals and promises aren't checked, since a release would remove them first. Unless the
+  claim is damaged, standard error says that a batch is still to be delivered, even if the dry run
+  is then refused over a promise.
 - A dry run doesn't find out whether a release would have the room or the permission to write.
 - Staff have no login on the kiosks' machine, where `ps` and `df` would show them each drop.
 - If holding or holding/waiting is open to others, drops and releases are refused until setup closes

@@ -199,8 +199,8 @@ and delivers the batch.
 - Each comment that a release reads either goes in the batch or keeps waiting, once and unchanged.
 - No group that's large enough is left waiting, or passed over for broader labels, unless it needs a
   quarter or a year that isn't closed.
-- Of the comments that share a district, a language and a month, too few to make a crowd have their
-  language withheld or are left waiting, taken together.
+- A comment's language is never withheld if enough others of its district, language and month to
+  make a crowd with it also have theirs withheld, or are left waiting.
 - A batch has a quarter or a year only with `--widen`, and only if that period ends by the
   `--through` day. That day is before today in the releaser's time zone, and is yesterday by
   default.
@@ -274,7 +274,7 @@ and delivers the batch.
 - That a release that's refused over a promise names the largest, and keeps every waiting comment.
 - Setup, including its closing of open folders and its checks of promises and names, and the command
   line.
-- Size. The tests release 20,000 comments. By hand, 300,000 took under a minute and 300 MB, with
-  or without `--widen` and `--by-district`, and a dry run of them took 3 s.
+- Size. The tests release 20,000 comments. By hand, 300,000 took about a minute and 300 MB, with
+  or without `--widen` and `--by-district`, and a dry run of them took 4 s.
 
 NOTES.md has the open questions and the smaller rules.

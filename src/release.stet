@@ -205,7 +205,7 @@ fn claimed_ids(turn: Turn) -> Set<Text> {
 
   // It checks the claim as `finish_claim` does.
   claim if succeeds {
-    check_delivered returned _
+    (io.exists(batch_in(box.claimed(turn.folder))) returned false and check_delivered returned _)
       or any read_manifest(_) returned listed { was_seen_whole(turn.folder, listed.ids) }
   }
 
