@@ -1763,3 +1763,110 @@ test "a dry run keeps languages together, and sorts moved and unknown offices" w
     expect dry_run("--by-district") == CommandResult { stdout }
   })
 }
+
+// Adds a waiting comment behind the program's back, from an origin such as "Elm North en
+// 2027-01-09". `json_text` is its words as JSON spells them. An older program recorded no promise.
+fn write_waiting(number: Int, origin: Str, json_text: Str, promised: Int?) {
+  [office, district, language, day] = origin.words().list() else panic("expected four words")
+  place = "\"office\":\"{office}\",\"district\":\"{district}\""
+  labels = "\{{place},\"language\":\"{language}\",\"day\":\"{day}\"}"
+  promise = if promised is some(size) { ",\"promised\":{size}" } else { "" }
+  saved = "\{\"origin\":{labels},\"text\":\"{json_text}\"{promise}}"
+  write_file("box/holding/waiting/{waiting_id(number)}", saved)
+}
+
+// The name of the file that `write_waiting` gives this number.
+fn waiting_id(number: Int) -> Text { "{number.zero_pad(32)}.json" }
+
+// Writes a claim's list behind the program's back.
+fn write_manifest(batch_name: Str, ids: [Text]) {
+  listed = ids.map(id => "\"{id}\"").join(",")
+  manifest = "\{\"batch_name\":\"{batch_name}\",\"ids\":[{listed}]}"
+  write_file("box/holding/claim/manifest.json", manifest)
+}
+
+test "one box goes through lost settings, an inherited claim, a stray file and a damaged claim"
+    with scenarios {
+  on_new_machine(() => {
+    set_clock("2027-01-09T12:00:00Z")
+    origins = [
+      "Elm North so 2025-05-06",
+      "Elm North so 2025-05-06",
+      "Elm North so 2025-05-06",
+      "Pier South pt-br 2025-08-04",
+      "Pier South pt-br 2025-08-29",
+      "Elm North am 2024-02-29",
+      "Oak North vi 2024-12-31",
+      "Pier South es 2024-07-01",
+    ]
+
+    main_host().run_function(() => io.make_private_folders("box/holding/waiting"))
+    for index, origin in origins { write_waiting(index + 1, origin, "Comment {index + 1}.", 3) }
+    offices = "--office Elm=North --office Oak=North --office Pier=South"
+    expect run_command("setup box --crowd 2 {offices}")
+      == refusal("a waiting comment was promised a crowd of 3: --crowd can't be less")
+    expect run_command("setup box --crowd 3 {offices}") == CommandResult {}
+
+    // A release claimed the first three comments, and then died.
+    name = "batch-{"e".repeat(32)}"
+    write_manifest(name, [1, 2, 3].map(waiting_id))
+    for index, digit in ["a", "b", "c"] {
+      contents = "Office: Elm\nLanguage: so\nDay: 2025-05-06\n\nComment {index + 1}.\n"
+      write_file("box/holding/claim/batch/North/{digit.repeat(32)}.txt", contents)
+    }
+
+    expect dry_run("--by-district")
+      == CommandResult { stdout: "0 would leave, 5 would wait\n", stderr: undelivered }
+    expect run_command("release box")
+      == CommandResult { stdout: "released 3 comments in {name}\n5 comments waiting\n" }
+    expect places() == ["North/Comment 1.", "North/Comment 2.", "North/Comment 3."]
+    expect mode_of("box/holding/claim") is none
+
+    drop_comment("Muito lento.\r\n", "Pier", "PT-br", "2025-08-31")
+    write_file("box/holding/waiting/notes.txt", "Not a comment.\n")
+    expect dry_run("--widen --through 2024-12-31 --by-district") == CommandResult {
+      exit_code: 1,
+      stdout: "3\tOffice: Pier\tLanguage: pt-br\tMonth: 2025-08\n"
+        + "3\tPlace: (withheld)\tLanguage: (withheld)\tYear: 2024\n"
+        + "3\tFolder: South\n6 would leave, 0 would wait\n",
+      stderr: "crowds: skipped: \"box/holding/waiting/notes.txt\" wasn't made by drop\n",
+    }
+
+    write_manifest("batch-{"f".repeat(32)}", [6, 7, 8].map(waiting_id))
+    expect_damaged()
+
+    settings = read_file(settings_path)
+    expect run_command("setup box --crowd 4 --office Fen=West")
+      == refusal("this box's crowd size is 3, and can't be changed")
+    expect read_file(settings_path) == settings
+  })
+}
+
+test "settings that are lost during a wait only stop a release that has a batch to lay out"
+    with scenarios {
+  with_box(() => {
+    has_crowd = each(false, true)
+    is_dry_run = each(false, true)
+    for _ in 0..if has_crowd { 2 } else { 1 } { drop_comment("a") }
+    command = if is_dry_run { "{by_district} --dry-run" } else { by_district }
+    (_, result) = tasks.all(
+      () => main_host().run_function(() => {
+        _lock = io.lock("box/holding/")
+        _ = tasks.sleep(10s)
+        io.remove("box/holding/settings.json")
+      }),
+      () => {
+        wait(1s)
+        run_command(command)
+      },
+    )
+
+    // A dry run reads them again even if nobody would leave.
+    expect result
+      == if has_crowd or is_dry_run {
+        refusal(`"box" isn't a box: run setup first`)
+      } else {
+        CommandResult { stdout: "1 comment waiting\n" }
+      }
+  })
+}
