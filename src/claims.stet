@@ -150,29 +150,29 @@ pub fn finish(turn: Turn) -> Delivery? {
 
   claimed = box.claimed(turn.folder)
   if not io.exists(claimed) { return none }
-
-  var delivery: Delivery? = none
-  if io.exists(batch_in(claimed)) {
-    io.sync_parent(claimed)
-    manifest = read_manifest(manifest_in(claimed))
-    _ = check_whole(turn, manifest)
-    waiting.remove(turn, manifest.ids)
-
-    // The removals may take long enough for a cleanup to come by, so it's checked again.
-    batch.reset_times(check_whole(turn, manifest))
-    io.rename_new(batch_in(claimed), box.delivered(turn.folder, manifest.batch_name)) catch e {
-      outbox = box.released(turn.folder)
-      fail error.other("the next release will finish a delivery to {outbox} that failed: {e}")
-    }
-
-    delivery = Delivery { batch_name: manifest.batch_name, size: manifest.ids.size }
-  } else {
-    check_delivered(turn)
-  }
-
+  io.sync_parent(claimed)
+  delivery: Delivery? = if inspect(turn) is some(manifest) { deliver(turn, manifest) } else { none }
   io.sync(box.released(turn.folder))
   io.remove_tree(claimed)
   delivery
+}
+
+// Removes the originals of a batch that was just found whole, and gives the batch to staff.
+fn deliver(turn: Turn, manifest: Manifest) -> Delivery {
+  claimed = box.claimed(turn.folder)
+  waiting.remove(turn, manifest.ids)
+
+  // The removals may take long enough for a cleanup to come by, so the batch is counted again.
+  contents = batch.survey(batch_in(claimed))
+  check_whole(claimed, manifest, contents)
+  batch.reset_times(contents)
+
+  io.rename_new(batch_in(claimed), box.delivered(turn.folder, manifest.batch_name)) catch e {
+    outbox = box.released(turn.folder)
+    fail error.other("the next release will finish a delivery to {outbox} that failed: {e}")
+  }
+
+  Delivery { batch_name: manifest.batch_name, size: manifest.ids.size }
 }
 
 // The comments that `finish` would remove. Some or all of their files may still be waiting.
@@ -191,15 +191,22 @@ pub fn pending_ids(turn: Turn) -> Set<Text> {
       or any read_manifest(_) returned listed { was_seen_whole(turn.folder, listed.ids) }
   }
 
+  manifest = inspect(turn) else return Set()
+  Set.of(manifest.ids)
+}
+
+// Returns the manifest of a claim whose batch is whole, and is still to be delivered. It returns
+// none if the claim is absent or was delivered, and fails if it's damaged. It changes nothing.
+fn inspect(turn: Turn) -> Manifest? {
   claimed = box.claimed(turn.folder)
   if not io.exists(batch_in(claimed)) {
     check_delivered(turn)
-    return Set()
+    return none
   }
 
   manifest = read_manifest(manifest_in(claimed))
-  _ = check_whole(turn, manifest)
-  Set.of(manifest.ids)
+  check_whole(claimed, manifest, batch.survey(batch_in(claimed)))
+  manifest
 }
 
 // The latest look at the box's claimed batch found a comment for each of these.
@@ -210,23 +217,19 @@ spec fn was_seen_whole(folder: Path, ids: [Text]) -> Bool {
 }
 
 // Fails if the claimed batch has fewer comments than its manifest lists.
-fn check_whole(turn: Turn, manifest: Manifest) -> batch.Contents {
-  claimed = box.claimed(turn.folder)
-  found = batch.survey(batch_in(claimed))
+fn check_whole(claimed: Path, manifest: Manifest, found: batch.Contents) {
   if found.comments < manifest.ids.size {
     fail error.other(
       "{claimed} is damaged: its batch has {found.comments} of its {manifest.ids.size} comments"
     )
   }
-
-  found
 }
 
 // Fails if a claim that has no batch can't have delivered it, since an original is still waiting.
 fn check_delivered(turn: Turn) {
   claimed = box.claimed(turn.folder)
 
-  // A release that died as it ended the claim may have left no manifest.
+  // There's no manifest if there's no claim, or if a release died as it ended one.
   manifest = read_manifest(manifest_in(claimed)) catch error.Error(_) { return }
   for id in manifest.ids {
     if io.exists(waiting.file_of(turn.folder, id)) {
