@@ -4,9 +4,9 @@ import error
 import time { Date }
 import ./box
 import ./claims { Delivery }
-import ./crowds { Comment, CrowdSize, Member, Plan }
-import ./layout { Layout }
+import ./crowds { CrowdSize }
 import ./listing { Listing }
+import ./planning { Proposal }
 import ./turn { Turn }
 import ./waiting
 
@@ -42,20 +42,13 @@ pub fn run(folder: Path, wait: Duration, through: Date?, by_district: Bool) -> O
 
 fn use_turn(turn: Turn, crowd_size: CrowdSize, through: Date?, by_district: Bool) -> Outcome {
   // Comments are only read after any earlier claim is finished, so none is left out as claimed.
-  claim before waiting.read_all(_, claimed) {
+  claim before planning.propose(_, claimed, _, _) {
     claims.finish returned _ and claims.make never called and claimed.is_empty()
   }
 
   // The one new batch is what the plan chose from those comments.
-  claim before crowds.plan(comments, size, last) {
-    size == crowd_size
-      and last == through
-      and any waiting.read_all(_, _) returned found { comments == found.comments }
-  }
-
-  // Nothing is planned while any comment was promised more, even one that would have stayed.
-  claim before crowds.plan(comments, size, _) {
-    every comment in comments { comment.may_leave_among(size) }
+  claim before planning.propose(_, _, size, given_through) {
+    size == crowd_size and given_through == through
   }
 
   claim before claims.make(_, members, _) {
@@ -64,7 +57,7 @@ fn use_turn(turn: Turn, crowd_size: CrowdSize, through: Date?, by_district: Bool
 
   // The option only decides where they lie in the batch.
   claim before claims.make(_, members, layout) {
-    is_laid_out(layout, turn.folder, members, by_district)
+    planning.is_laid_out(layout, turn.folder, members, by_district)
   }
 
   // If the plan chose anyone, a release only succeeds by delivering them.
@@ -79,16 +72,19 @@ fn use_turn(turn: Turn, crowd_size: CrowdSize, through: Date?, by_district: Bool
   // A draft that fails isn't left to take up the room that drops need.
   claim after claims.make failed _ { claims.discard_unfinished called }
 
+  // It reads comments and plans in no other way.
+  claim never uses waiting.read_all except [planning.propose]
+  claim never uses crowds.plan except [planning.propose]
+
   claim never uses files except [files.read, claims.finish, claims.make, claims.discard_unfinished]
 
   var deliveries = List<Delivery>()
   if claims.finish(turn) is some(inherited) { deliveries.push(inherited) }
   claims.discard_unfinished(turn)
 
-  found = waiting.read_all(turn, claimed: Set())
-  plan = plan_or_refuse(found.comments, crowd_size, through)
+  Proposal { plan, problems } = planning.propose(turn, claimed: Set(), crowd_size, through)
   if not plan.leaving.is_empty() {
-    layout = lay_out(turn, plan.leaving, by_district)
+    layout = planning.lay_out(turn, plan.leaving, by_district)
     claims.make(turn, plan.leaving, layout) catch e {
       // The next release tries again, and `e` says more.
       claims.discard_unfinished(turn) catch _ {}
@@ -98,32 +94,7 @@ fn use_turn(turn: Turn, crowd_size: CrowdSize, through: Date?, by_district: Bool
     deliveries.push(claims.finish(turn) else fail error.other("the claim has disappeared"))
   }
 
-  Outcome { deliveries, still_waiting: plan.staying.size, problems: found.problems }
-}
-
-fn plan_or_refuse(comments: [Comment], crowd_size: CrowdSize, through: Date?) -> Plan {
-  if crowds.largest_promise(comments) is some(promised) and promised > crowd_size {
-    fail error.other("a waiting comment was promised a crowd of {promised}: correct the settings")
-  }
-
-  crowds.plan(comments, crowd_size, through)
-}
-
-// It reads the settings afresh, since an office may have moved while this release waited its turn.
-fn lay_out(turn: Turn, members: [Member], by_district: Bool) -> Layout {
-  if not by_district { return Layout.flat() }
-  Layout.of(members, box.read_settings(turn.folder).districts)
-}
-
-// The layout has folders only if they were asked for, and then goes by the box's latest settings.
-spec fn is_laid_out(layout: Layout, folder: Path, members: [Member], by_district: Bool) -> Bool {
-  if by_district {
-    last box.read_settings(from) returned settings
-      and from == folder
-      and layout.is_for(members, settings.districts)
-  } else {
-    layout.folders.is_empty()
-  }
+  Outcome { deliveries, still_waiting: plan.staying.size, problems }
 }
 
 // Finds what `run` would put in its new batch.
@@ -133,21 +104,16 @@ pub fn preview(folder: Path, wait: Duration, through: Date?, by_district: Bool) 
 
   // It's refused where a release would be, and waits its turn.
   claim before Turn.begin(locked, _) { locked == folder and box.check_private(folder) returned _ }
-  claim before crowds.plan(comments, size, _) {
-    every comment in comments { comment.may_leave_among(size) }
-  }
 
   // It lists the plan that a release would make for the comments that no batch has claimed.
-  claim before waiting.read_all(turn, claimed) {
+  claim before planning.propose(turn, claimed, _, _) {
     turn.folder == folder and any claims.pending_ids(_) returned ids { claimed == ids }
   }
 
-  claim before crowds.plan(comments, size, last) {
-    last == through
-      and (any box.read_settings(from) returned settings {
-        from == folder and size == settings.crowd_size
-      })
-      and any waiting.read_all(_, _) returned found { comments == found.comments }
+  claim before planning.propose(_, _, size, given_through) {
+    given_through == through and any box.read_settings(from) returned settings {
+      from == folder and size == settings.crowd_size
+    }
   }
 
   claim if succeeds {
@@ -157,12 +123,16 @@ pub fn preview(folder: Path, wait: Duration, through: Date?, by_district: Bool) 
   // And the folders that a release would put them in.
   claim if succeeds {
     any crowds.plan returned plan {
-      any lay_out returned layout {
-        is_laid_out(layout, folder, plan.leaving, by_district)
+      any planning.lay_out returned layout {
+        planning.is_laid_out(layout, folder, plan.leaving, by_district)
           and result.listing.has_folders_of(plan, layout)
       }
     }
   }
+
+  // It reads comments and plans in no other way.
+  claim never uses waiting.read_all except [planning.propose]
+  claim never uses crowds.plan except [planning.propose]
 
   crowd_size = box.read_settings(folder).crowd_size
   box.check_private(folder)
@@ -172,8 +142,7 @@ pub fn preview(folder: Path, wait: Duration, through: Date?, by_district: Bool) 
     Log.line("crowds: a batch is still to be delivered, and isn't listed")
   }
 
-  found = waiting.read_all(turn, claimed)
-  plan = plan_or_refuse(found.comments, crowd_size, through)
-  listing = Listing.of(plan, lay_out(turn, plan.leaving, by_district))
-  Preview { listing, problems: found.problems }
+  Proposal { plan, problems } = planning.propose(turn, claimed, crowd_size, through)
+  listing = Listing.of(plan, planning.lay_out(turn, plan.leaving, by_district))
+  Preview { listing, problems }
 }
