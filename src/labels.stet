@@ -38,8 +38,8 @@ spec fn Period.includes(self, date: Date) -> Bool {
 // release that doesn't widen.
 pub spec fn Period.may_be_shown(self, through: Date?) -> Bool {
   self is :day(_) | :month(_)
-    or (through is some(last) and every date: Date {
-      if @includes(date) { date <= last }
+    or (through is some(last_closed) and every date: Date {
+      if @includes(date) { date <= last_closed }
     })
 }
 

@@ -10,6 +10,7 @@ import ./batch
 import ./box
 import ./crowds { CrowdSize }
 import ./labels { Language, Name, Origin }
+import ./preview
 import ./release
 import ./turn
 import ./waiting
@@ -36,7 +37,7 @@ claim before batch.write(_, members, layout) {
 }
 
 // No other code changes a file, so the claims on these four cover every change.
-claim never uses files except [files.read, box.set_up, drop, release.run, release.preview]
+claim never uses files except [files.read, box.set_up, drop, release.run, preview.run]
 
 // Collects comments from kiosks, and releases them only in crowds.
 type Command =
@@ -163,37 +164,37 @@ fn closed_through(options: Release) -> Date? {
   claim if succeeds { options.through is none or result == options.through }
 
   // That day is over in the releaser's time zone, and it's yesterday unless another was given.
-  claim if succeeds and result is some(last) {
+  claim if succeeds and result is some(through) {
     any zone.local(rules) returned here {
       system.time_zone returned rules
         and any Clock.now returned now {
-          last < here.to_local(now).date
-            and (options.through is not none or here.to_local(now).date.plus_days(-1) == last)
+          through < here.to_local(now).date
+            and (options.through is not none or here.to_local(now).date.plus_days(-1) == through)
         }
     }
   }
 
   if not options.widen { return none }
   today = local_today()
-  last = options.through else today.plus_days(-1) else panic("the clock is before the year 1")
-  if last >= today {
+  through = options.through else today.plus_days(-1) else panic("the clock is before the year 1")
+  if through >= today {
     fail cli.invalid("crowds", "--through has to be before today, {today}")
   }
 
-  last
+  through
 }
 
 fn release_crowds(folder: Path, options: Release) -> u8 {
   // A dry run never releases, and is given just what the release would be.
   claim if options.dry_run { release.run never called }
-  claim never uses files except [files.read, release.run, release.preview]
+  claim never uses files except [files.read, release.run, preview.run]
   claim before release.run(from, _, through, by_district) {
     from == folder
       and closed_through(options) returned through
       and by_district == options.by_district
   }
 
-  claim before release.preview(from, _, through, by_district) {
+  claim before preview.run(from, _, through, by_district) {
     from == folder
       and closed_through(options) returned through
       and by_district == options.by_district
@@ -201,9 +202,9 @@ fn release_crowds(folder: Path, options: Release) -> u8 {
 
   through = closed_through(options) catch cli.Error(e) { return cli.report(e) }
   if options.dry_run {
-    preview = release.preview(folder, options.wait, through, options.by_district)
-    for line in preview.listing.lines() { Console.print(line) }
-    return report_skipped(preview.problems)
+    found = preview.run(folder, options.wait, through, options.by_district)
+    for line in found.listing.lines() { Console.print(line) }
+    return report_skipped(found.problems)
   }
 
   outcome = release.run(folder, options.wait, through, options.by_district)
