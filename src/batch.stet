@@ -6,7 +6,7 @@ import system { FileTime }
 import ./crowds { Member }
 import ./labels { Labels, Name }
 import ./layout { Layout }
-import ./waiting { is_random_name, random_name }
+import ./random_names { is_random_name, random_name }
 
 // The start of 2000 in UTC. Unlike 1970, it survives a copy to a zip file or a FAT disk.
 const uniform_seconds = 946_684_800

@@ -16,6 +16,7 @@ import ./batch
 import ./box
 import ./crowds { Member }
 import ./layout { Layout }
+import ./random_names { random_name }
 import ./turn { Turn }
 import ./waiting
 
@@ -30,7 +31,7 @@ fn batch_in(folder: Path) -> Path { "{folder}/batch" }
 fn manifest_in(folder: Path) -> Path { "{folder}/manifest.json" }
 
 // It's told nothing, and can't read a file or the clock, so the name can't depend on a comment.
-fn new_batch_name() -> Text uses Random { "batch-{waiting.random_name()}" }
+fn new_batch_name() -> Text uses Random { "batch-{random_name()}" }
 
 // These bytes are a manifest for a batch of this name that lists each member, and nothing else.
 spec fn lists_exactly(contents: [u8], batch_name: Text, members: [Member]) -> Bool {

@@ -1,6 +1,5 @@
 // The comments that are waiting, each in a file of its own. A drop takes no lock, so a kiosk is
 // never held up by a release.
-import codec
 import error
 import file_trees
 import io
@@ -9,21 +8,11 @@ import unicode
 import ./box
 import ./crowds { Comment, CrowdSize }
 import ./labels { Origin }
+import ./random_names { is_random_name, random_name }
 import ./turn { Turn }
 
 data Saved { origin: Origin, text: Text, promised: CrowdSize? }
 Saved is Json { is_saved = true }
-
-const name_bytes = 16
-
-// A name that says nothing about what it names, and is too long ever to come up twice.
-pub fn random_name() -> Text uses Random { codec.hex(Random.bytes(name_bytes)) }
-
-// Whether this could be a `random_name` and then the suffix.
-pub fn is_random_name(name: Str, suffix: Str) -> Bool {
-  digits = name.strip_suffix(suffix) else return false
-  digits.size == 2 * name_bytes and digits.bytes.all(digit => digit is '0'..='9' | 'a'..='f')
-}
 
 // The file that the comment with this id waits in.
 pub fn file_of(folder: Path, id: Str) -> Path { "{box.waiting(folder)}/{id}" }
