@@ -1,8 +1,16 @@
 // What a kiosk knows about a comment, and the labels that staff may see in its place.
 import time { Date, Year, YearMonth }
+import unicode
+import ./tidying { is_blank }
 
 // The name of an office or a district. It's printed on a line of its own, so it can't break one.
 pub type Name = Text where is_name(it), "has to be one line of text, with no space at either end"
+
+// What setup accepts, since two spellings of a name would split its crowds. Name itself allows
+// more, so that every name that's been saved can still be read.
+pub type NewName = Name
+  where is_plain(it),
+    "needs names in NFC form, with no byte-order mark, and no space at either end, even hidden"
 
 // A language's code or name, such as en, pt-br or somali. It has only one spelling, since a
 // difference in case would split a crowd.
@@ -12,6 +20,12 @@ fn is_name(text: Str) -> Bool {
   not text.is_empty()
     and text == text.trim()
     and not text.char_list().any(char => char.is_unsafe_to_print())
+}
+
+fn is_plain(name: Str) -> Bool {
+  name == unicode.trim_where(name, is_blank)
+    and not name.contains("\u{feff}")
+    and name == unicode.nfc(name)
 }
 
 fn is_language(text: Str) -> Bool {

@@ -34,6 +34,17 @@ test "a name can't add a line to a heading, or pass for another" {
   expect not is_name(each("", " ", "Elm ", "Elm\nDay: 2027-01-09", "Elm\u{1b}[0m"))
 }
 
+test "no name may begin or end with a character that would make an empty comment" {
+  for code in 0..=0x10ffff {
+    char = Char.of(u32(code)) else continue
+    if char.is_unsafe_to_print() { continue }  // No Name has one.
+    is_empty = "{char}".is_blank() or code is 0xad | 0xfeff
+    for name in ["{char}1", "1{char}"] {
+      expect is_plain(name) == (not is_empty and name == unicode.nfc(name))
+    }
+  }
+}
+
 test "a language has one spelling, and can't pass for a withheld one" {
   expect is_language(each("en", "pt-br", "es-419"))
   expect not is_language(each("", "EN", "en ", "(withheld)"))

@@ -4,12 +4,11 @@ import error
 import io
 import system
 import time { Date }
-import unicode
 import zone
 import ./batch
 import ./box
 import ./crowds { CrowdSize }
-import ./labels { Language, Name, Origin }
+import ./labels { Language, Name, NewName, Origin }
 import ./preview
 import ./release
 import ./turn
@@ -51,18 +50,6 @@ data Setup {
 }
 
 type Offices = List<(NewName, NewName)> where not it.is_empty(), "is needed"
-
-// Two spellings of a name would split its crowds. Name itself allows more, so that every name
-// that's been saved can still be read.
-type NewName = Name
-  where is_plain(it),
-    "needs names in NFC form, with no byte-order mark, and no space at either end, even hidden"
-
-fn is_plain(name: Str) -> Bool {
-  name == unicode.trim_where(name, waiting.is_blank)
-    and not name.contains("\u{feff}")
-    and name == unicode.nfc(name)
-}
 
 data Drop {
   office: Name,    // the kiosk's office

@@ -1707,17 +1707,6 @@ test "setup accepts a name's plain spelling, and no other" (
   })
 }
 
-test "no name may begin or end with a character that would make an empty comment" {
-  for code in 0..=0x10ffff {
-    char = Char.of(u32(code)) else continue
-    if char.is_unsafe_to_print() { continue }  // No Name has one.
-    is_empty = "{char}".is_blank() or code is 0xad | 0xfeff
-    for name in ["{char}1", "1{char}"] {
-      expect is_plain(name) == (not is_empty and name == unicode.nfc(name))
-    }
-  }
-}
-
 test "a box that already has a name that setup now refuses keeps working" with scenarios {
   with_box(() => {
     name = each("North\u{200b}", "\u{ad}North", "No\u{feff}rth", "Re\u{301}gion")
