@@ -14,7 +14,7 @@ import json { Json }
 import unix { Process }
 import ./crowds { CrowdSize }
 import ./labels { Name }
-import ./waiting { largest_promise }
+import ./waiting { read_largest_promise }
 
 // `districts` gives the district of each office.
 pub data Settings { crowd_size: CrowdSize, districts: Map<Name, Name> }
@@ -39,20 +39,33 @@ pub fn set_up(box: Path, wanted: Settings) {
   make_private_folder(waiting(box))
   check_private(box)  // Some disks ignore a change of mode.
   io.update(settings_file(box), contents => {
-    if contents is none and largest_promise(box) is some(size) and size > wanted.crowd_size {
-      fail error.other("a waiting comment was promised a crowd of {size}: --crowd can't be less")
+    settings = match contents {
+      some(saved) => add_offices(decode_settings(box, saved), wanted)
+      none => first_settings(box, wanted)
     }
 
-    var settings = if contents is some(saved) { decode_settings(box, saved) } else { wanted }
-
-    // The comments that are waiting were given on the promise of this size.
-    if settings.crowd_size != wanted.crowd_size {
-      fail error.other("this box's crowd size is {settings.crowd_size}, and can't be changed")
-    }
-
-    for office, district in wanted.districts { settings.districts[office] = district }
     json.encode(settings).into_bytes()
   })
+}
+
+// A box that has no settings is new, or has lost them. If it lost them, comments may be waiting.
+fn first_settings(box: Path, wanted: Settings) -> Settings {
+  if read_largest_promise(box) is some(size) and size > wanted.crowd_size {
+    fail error.other("a waiting comment was promised a crowd of {size}: --crowd can't be less")
+  }
+
+  wanted
+}
+
+// Adds the wanted offices to a box's settings, or moves those that it already has.
+fn add_offices(take settings: Settings, wanted: Settings) -> Settings {
+  // The comments that are waiting were given on the promise of this size.
+  if settings.crowd_size != wanted.crowd_size {
+    fail error.other("this box's crowd size is {settings.crowd_size}, and can't be changed")
+  }
+
+  for office, district in wanted.districts { settings.districts[office] = district }
+  settings
 }
 
 // A folder that's already there keeps the permissions that its owner gave it.

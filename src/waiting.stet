@@ -92,9 +92,9 @@ spec fn accounts_for(comments: [Comment], names: [Text], claimed: Set<Text>) -> 
     }
 }
 
-// This takes no turn, so it passes over a comment that a release has just removed, as well as what
-// isn't a comment.
-pub fn largest_promise(folder: Path) -> CrowdSize? {
+// Reads every waiting comment from the disk. It takes no turn, so it passes over one that a release
+// has just removed, as well as what isn't a comment.
+pub fn read_largest_promise(folder: Path) -> CrowdSize? {
   promises = io.list_names(box.waiting(folder)).filter_map(name => {
     comment = read_comment(folder, name) catch e {
       if e is error.Error(_) | io.Error { reason: :missing, .. } { return none }
