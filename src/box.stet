@@ -108,30 +108,41 @@ pub fn check_private(box: Path) {
   // And no other account can put something else in their place.
   claim if succeeds { was_seen_protected(box) }
 
-  check_folder(holding(box))
-  check_folder(waiting(box))
+  check_owned_and_closed(holding(box))
+  check_owned_and_closed(waiting(box))
   check_protected(box)
 }
 
+// A mode's last two octal digits are the permissions of the group and of everyone else. Each adds 4
+// for reading, 2 for writing and 1 for entering. The claims work these out by arithmetic, so that a
+// slip in one of the masks above can't change them too.
+spec fn group_digit(mode: Int) -> Int { mode.floor_div(8).floor_mod(8) }
+spec fn everyone_digit(mode: Int) -> Int { mode.floor_mod(8) }
+spec fn allows_writing(digit: Int) -> Bool { digit is 2 | 3 | 6 | 7 }
+
 // The system has said that this account owns the folder, and that nobody else has any permission.
+// Even one who could only list it or enter it could learn something of what's waiting.
 pub spec fn was_seen_private(folder: Path) -> Bool {
   any file_details.metadata(path, _) returned some(details) {
-    path == folder and details.mode.floor_mod(64) == 0 and Process.user returned details.user
+    path == folder
+      and group_digit(details.mode) == 0
+      and everyone_digit(details.mode) == 0
+      and Process.user returned details.user
   }
 }
 
 // The system has said that this account or root owns the folder, and that neither its group nor
-// anyone else may write in it.
+// anyone else may write in it. They may list it and enter it, as staff do to reach their batches.
 spec fn was_seen_protected(folder: Path) -> Bool {
   any file_details.metadata(path, _) returned some(details) {
     path == folder
-      and details.mode.floor_mod(32) < 16
-      and details.mode.floor_mod(4) < 2
+      and not allows_writing(group_digit(details.mode))
+      and not allows_writing(everyone_digit(details.mode))
       and (details.user == 0 or Process.user returned details.user)
   }
 }
 
-fn check_folder(folder: Path) {
+fn check_owned_and_closed(folder: Path) {
   details = file_details.metadata(folder, follow: true) else fail io.error(folder, :missing)
   if details.user != Process.user() { fail error.other("{folder} belongs to another account") }
   if is_open(details.mode) {
