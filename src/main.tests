@@ -24,6 +24,14 @@ fn with_box(scene: fn()) {
   })
 }
 
+// The same, on a machine whose TZ is `zone_rule`.
+fn with_box_in_zone(zone_rule: Str, scene: fn()) {
+  scenarios.run(main, autostart: false, settings: ["TZ={zone_rule}"], () => {
+    expect run_command(setup) == CommandResult {}
+    scene()
+  })
+}
+
 // The text of each file below a folder, by its path.
 fn files_in(folder: Str) -> Map<Text, Text> {
   main_host().edit_disk(disk => {
@@ -34,6 +42,20 @@ fn files_in(folder: Str) -> Map<Text, Text> {
 
     found
   })
+}
+
+// Writes the files that `files_in` found, as they were then.
+fn put_back(files: Map<Text, Text>) {
+  for path, contents in files { write_file(path, contents) }
+}
+
+// The name of the one batch that staff have.
+fn batch_name() -> Text {
+  [name] = main_host().run_function(() => io.list_names("box/released")) else {
+    panic("expected one batch")
+  }
+
+  name
 }
 
 fn drop_comment(text: Str, office: Str = "Elm", language: Str = "en", day: Str = "2027-01-09") {
@@ -135,8 +157,7 @@ test "a drop with no date is labeled with the kiosk's day, on either side of mid
     ("2027-02-01", "00:00:00"),
     ("2027-02-01", "00:30:00"),
   )
-  scenarios.run(main, autostart: false, settings: ["TZ={zone_rule}"], () => {
-    expect run_command(setup) == CommandResult {}
+  with_box_in_zone(zone_rule, () => {
     set_clock("{day}T{time_of_day}{offset}")
     for _ in 0..2 {
       expect run_command("drop box --office Elm --language en", input: "a") == CommandResult {}
@@ -217,7 +238,7 @@ test "a release delivers the crowds in one batch, and keeps the rest" with scena
     drop_comment("d", language: "so", day: "2027-01-03")
     drop_comment("e", office: "Pier")
     result = run_command("release box")
-    batch = files_in("box/released").keys()[0].split('/').list()[2]
+    batch = batch_name()
     expect result == CommandResult { stdout: "released 4 comments in {batch}\n1 comment waiting\n" }
     blurred = "District: North\nLanguage: so\nMonth: 2027-01\n"
     expect files_in("box/released/{batch}").values().sorted()
@@ -257,7 +278,7 @@ test "a damaged file or a stray copy is reported and kept, and joins no crowd" w
     original = files_in("box/holding/waiting").entry_list()[0]
     (path, contents, problem) = each(
       ("{original.key}~", original.value, "wasn't made by drop"),
-      ("box/holding/waiting/{"0".repeat(32)}.json", copy original.value[..30], "is damaged"),
+      ("box/holding/waiting/{waiting_id(0)}", copy original.value[..30], "is damaged"),
     )
     write_file(path, contents)
     stderr = "crowds: skipped: \"{path}\" {problem}\n"
@@ -282,27 +303,32 @@ test "the names that staff get owe nothing to the names that comments waited und
 
     // The same files are released twice, so a name that's worked out from them would come again.
     for _ in 0..2 {
-      for path, contents in originals { write_file(path, contents) }
+      put_back(originals)
       expect run_command("release box").exit_code == 0
       paths = files_in("box/released").keys()
       expect paths.all(path => not seen_names.any(name => echoes(path, name)))
       seen_names.append(paths.map(path => copy path.last_bytes(36).trim_suffix(".txt")))
-      seen_names.push(paths[0].cut_last('/').0.last_bytes(32))
+      seen_names.push(batch_name().last_bytes(32))
       expect collect_batches() == ["a", "b", "c"]
     }
   })
 }
 
-// All that someone who can't open box/holding can find out about the box, including that folder's
-// own times. Times of access are left out, since looking changes them.
-fn seen_by_staff() -> Map<Text, unix.Metadata> {
-  main_host().run_function(() => {
-    entries = io.walk(".", below => below != "box/holding")
-    Map.of(entries, entry => {
-      details = file_details.metadata(entry.path, follow: false) else panic("it's missing")
-      (copy entry.name, unix.Metadata { ..details, accessed: details.modified })
-    })
-  })
+// The details of each file and folder, by its path, in the folders that `may_enter` allows. Times
+// of access are left out, since looking changes them.
+fn disk_details(may_enter: concurrent fn(Str) -> Bool) -> Map<Text, unix.Metadata> {
+  main_host().run_function(() => Map.of(io.walk(".", may_enter), entry => {
+    details = file_details.metadata(entry.path, follow: false) else panic("it's missing")
+    (copy entry.name, unix.Metadata { ..details, accessed: details.modified })
+  }))
+}
+
+// All that someone who can't open box/holding can find out, including that folder's own times.
+fn seen_by_staff() -> Map<Text, unix.Metadata> { disk_details(folder => folder != "box/holding") }
+
+// The details of everything on the machine, and the text of each file in the box.
+fn snapshot() -> (Map<Text, unix.Metadata>, Map<Text, Text>) {
+  (disk_details(_ => true), files_in("box"))
 }
 
 test "staff see no trace of a drop, or of a release that has nothing for them" with scenarios {
@@ -476,9 +502,7 @@ test "a comment keeps its promise if the settings shrink while it's being typed"
 
 // Adds a comment as the program saved them before it recorded promises.
 fn write_older_comment(json_text: Str) {
-  origin = `{"office":"Elm","district":"North","language":"en","day":"2027-01-09"}`
-  path = "box/holding/waiting/0123456789abcdef0123456789abcdef.json"
-  write_file(path, `{"origin":` + origin + `,"text":"` + json_text + `"}`)
+  write_waiting(1, "Elm North en 2027-01-09", json_text, promised: none)
 }
 
 test "a comment with no recorded promise goes by the settings" with scenarios {
@@ -528,7 +552,7 @@ test "setup goes by the largest promise, whatever else is waiting" with scenario
     }
 
     write_older_comment("older")
-    write_file("box/holding/waiting/{"0".repeat(32)}.json", "damaged")
+    write_file("box/holding/waiting/{waiting_id(0)}", "damaged")
     write_file("box/holding/waiting/stray", "")
     remove_file(settings_path)
     expect set_up_north(8)
@@ -906,7 +930,7 @@ fn with_old_comments(scene: fn()) {
 test "a release that widens puts all of its crowds in one batch" with scenarios {
   with_old_comments(() => {
     result = run_command("release box --widen")
-    batch = files_in("box/released").keys()[0].split('/').list()[2]
+    batch = batch_name()
     expect result
       == CommandResult { stdout: "released 10 comments in {batch}\n3 comments waiting\n" }
     expect files_in("box/released/{batch}").values().sorted() == [
@@ -981,8 +1005,7 @@ test "a quarter closes at the releaser's midnight" with scenarios {
     ("CET-1CEST,M3.5.0,M10.5.0/3", "+02:00"),
   )
   command = each("release box --widen", "release box --widen --through 2024-03-31")
-  scenarios.run(main, autostart: false, settings: ["TZ={zone_rule}"], () => {
-    expect run_command(setup) == CommandResult {}
+  with_box_in_zone(zone_rule, () => {
     for day in ["2024-01-01", "2024-03-31"] { drop_comment("a", day: day) }
     set_clock("2024-03-31T23:59:59{offset}")
     expect run_command(command).exit_code == if command.contains("--through") { 2 } else { 0 }
@@ -995,29 +1018,19 @@ test "a quarter closes at the releaser's midnight" with scenarios {
 }
 
 test "only a release that widens needs to know its time zone" with scenarios {
-  scenarios.run(main, autostart: false, settings: ["TZ=No/Where"], () => {
-    expect run_command(setup) == CommandResult {}
+  with_box_in_zone("No/Where", () => {
     for text in ["a", "b"] { drop_comment(text) }
     expect run_command("release box --widen").exit_code == 1 and released().is_empty()
     expect run_command("release box").exit_code == 0 and released().size == 2
   })
 }
 
-// The details of everything on the machine. Times of access are left out, since looking changes
-// them.
-fn whole_disk() -> Map<Text, unix.Metadata> {
-  main_host().run_function(() => Map.of(io.walk(".", _ => true), entry => {
-    details = file_details.metadata(entry.path, follow: false) else panic("it's missing")
-    (copy entry.name, unix.Metadata { ..details, accessed: details.modified })
-  }))
-}
-
 // Does a dry run, which has to leave every file and folder as it was.
 fn dry_run(options: Str = "") -> CommandResult {
-  before = (whole_disk(), files_in("box"))
+  before = snapshot()
   wait(1m)
   result = run_command("release box {options} --dry-run")
-  expect (whole_disk(), files_in("box")) == before
+  expect snapshot() == before
   result
 }
 
@@ -1126,7 +1139,7 @@ fn claim_waiting(options: Str = "") {
   main_host().run_function(() => io.remove("box/released"))
   expect run_command("release box {options}").exit_code == 1 and has_claimed_batch()
   main_host().run_function(() => io.make_folders("box/released"))
-  for path, contents in originals { write_file(path, contents) }
+  put_back(originals)
 }
 
 // Leaves a and b in a claimed batch. Their originals are still waiting, and it returns their paths.
@@ -1237,9 +1250,9 @@ test "--by-district sorts a batch, and changes neither its files nor its report"
     expect run_command("release box --widen").exit_code == 0 and district_folders().is_empty()
     unsorted = released()
     _ = collect_batches()
-    for path, contents in originals { write_file(path, contents) }
+    put_back(originals)
     result = run_command("{by_district} --widen --through 2025-12-31 --wait 5s")
-    batch = files_in("box/released").keys()[0].split('/').list()[2]
+    batch = batch_name()
     expect result
       == CommandResult { stdout: "released 10 comments in {batch}\n3 comments waiting\n" }
     expect released() == unsorted and district_folders() == ["North", "South"]
@@ -1483,29 +1496,27 @@ test "whenever an office moves, the listed folders are made, and follow headings
     // The same comments leave without the option, with the same headings.
     sorted = released()
     _ = collect_batches()
-    for path, contents in originals { write_file(path, contents) }
+    put_back(originals)
     expect run_command("release box {options}").exit_code == 0 and released() == sorted
   })
 }
 
 // Expects a dry run and a release to report a damaged claim, and to do nothing else.
 fn expect_damaged(options: Str = "") {
-  before = (whole_disk(), files_in("box"))
+  before = snapshot()
   result = dry_run(options)
   expect result.exit_code == 1 and result.stdout == "" and result.stderr.lines().size == 1
   expect result.stderr.contains("damaged") and result.stderr.contains("box/holding/claim")
   expect run_command("release box {options}") == result
-  expect (whole_disk(), files_in("box")) == before
+  expect snapshot() == before
 }
 
 test "a claimed batch that has lost comments stays until they're put back" with scenarios {
   on_new_machine(() => {
     expect set_up_north(3) == CommandResult {}
     for text in ["a", "b", "c"] { drop_comment(text) }
-    ids = files_in("box/holding/waiting").keys().map(path => "\"{path.cut_last('/').1 else ""}\"")
     name = "batch-{"c".repeat(32)}"
-    manifest = "\{\"batch_name\":\"{name}\",\"ids\":[{ids.join(",")}]}"
-    write_file("box/holding/claim/manifest.json", manifest)
+    write_manifest(name, main_host().run_function(() => io.list_names("box/holding/waiting")))
     for text in ["a", "b", "c"] {
       write_file("box/holding/claim/batch/{text.repeat(32)}.txt", sharp(text))
       if text != "c" { expect_damaged() }
@@ -1725,21 +1736,18 @@ test "a dry run keeps languages together, and sorts moved and unknown offices" w
     expect run_command("setup box --crowd 3 --office Elm=North --office Oak=North {south}")
       == CommandResult {}
     origins = [
-      "Oak North so 05-06, Elm North so 05-07, Elm North so 05-20",
-      "Oak North en 05-06, Oak North en 05-06",
-      "Pier North en 07-01, Pier North en 07-02, Pier North en 07-02",
-      "Quay North en 08-04, Quay South en 08-04, Quay South en 08-04, Quay South en 08-04",
-      "Fen West en 09-01, Fen West en 09-01, Fen West en 09-01",
-      "Pier North es 10-01, Elm North es 10-01, Oak North es 10-01",
-      "Elm North en 11-03, Elm North so 11-03, Elm North vi 11-03",
+      "Oak North so 2025-05-06, Elm North so 2025-05-07, Elm North so 2025-05-20",
+      "Oak North en 2025-05-06, Oak North en 2025-05-06",
+      "Pier North en 2025-07-01, Pier North en 2025-07-02, Pier North en 2025-07-02",
+      "Quay North en 2025-08-04, Quay South en 2025-08-04",
+      "Quay South en 2025-08-04, Quay South en 2025-08-04",
+      "Fen West en 2025-09-01, Fen West en 2025-09-01, Fen West en 2025-09-01",
+      "Pier North es 2025-10-01, Elm North es 2025-10-01, Oak North es 2025-10-01",
+      "Elm North en 2025-11-03, Elm North so 2025-11-03, Elm North vi 2025-11-03",
     ]
 
-    for index, line in origins.join(",").split(',').list() {
-      [office, district, language, day] = line.words().list() else panic("expected four words")
-      place = "\"office\":\"{office}\",\"district\":\"{district}\""
-      origin = "\{{place},\"language\":\"{language}\",\"day\":\"2025-{day}\"}"
-      saved = "\{\"origin\":{origin},\"text\":\"a\",\"promised\":3}"
-      write_file("box/holding/waiting/{index.zero_pad(32)}.json", saved)
+    for index, origin in origins.join(",").split(',').list() {
+      write_waiting(index, origin, "a", promised: 3)
     }
 
     stdout = "3\tDistrict: North\tLanguage: es\tDay: 2025-10-01\n"
