@@ -433,11 +433,9 @@ test "staff who can write in the box can't swap in a smaller crowd size" with sc
 
     // Their own folder stands in for the real one until some point in the release.
     write_file(settings_path, `{"crowd_size":2,"districts":{}}`)
-    _ = sim.pause_at_file_operation(
-      each(1..=10),
-      1m,
+    _ = pause_at_each_operation(
       () => run_command("release box"),
-      _ => main_host().run_function(() => {
+      () => main_host().run_function(() => {
         io.remove_tree("box/holding")
         io.rename("box/aside", "box/holding")
       }),
@@ -574,12 +572,9 @@ test "lost settings can be made again while a release removes comments" with sce
   with_box(() => {
     drop_two_crowds()
     remove_file(settings_path)
-    operation = each(1..=80)
-    (result, meanwhile) = sim.pause_at_file_operation(
-      operation,
-      1m,
+    (result, meanwhile) = pause_at_each_operation(
       () => run_command(setup),
-      _ => {
+      () => {
         // This stands for a release that had read the settings before they were lost.
         edit_settings(2)
         exit_code = run_command("release box").exit_code
@@ -589,7 +584,7 @@ test "lost settings can be made again while a release removes comments" with sce
     )
 
     expect result == CommandResult {}
-    expect meanwhile is none or (meanwhile == 0 and operation < 80)
+    expect meanwhile is none or meanwhile == 0
   })
 }
 
@@ -666,20 +661,71 @@ test "whatever fails in a release, staff get one whole batch, once" with scenari
   })
 }
 
-// Kills a release just before its nth file operation. Returns false if it had already ended.
-fn kill_release_at(operation: Int, command: Str = "release box") -> Bool {
-  (_, killed) = sim.pause_at_file_operation(operation, 1m, () => run_command(command), _ => kill())
-  killed is not none
+// No command in these tests makes this many file operations.
+const most_operations = 200
+
+// Runs the test again for each of `first`'s file operations, and runs `meanwhile` just before that
+// one, for `timeout` at most. The second result is none in the runs where `first` isn't paused.
+fn pause_at_each_operation<A, B>(
+  first: concurrent fn() -> A,
+  meanwhile: concurrent fn() -> B,
+  timeout: Duration = 1m,
+) -> (A, B?) {
+  operation = each(1..=most_operations)
+  results = sim.pause_at_file_operation(operation, timeout, first, _ => meanwhile())
+  if operation == most_operations { expect results.1 is none }  // So no point was left out.
+  results
 }
 
-const most_operations = 200
+fn kill_at_each_operation(command: Str) {
+  _ = pause_at_each_operation(() => run_command(command), () => kill())
+}
+
+// Kills a release just before its nth file operation, unless it has ended by then.
+fn kill_release_at(operation: Int) {
+  _ = sim.pause_at_file_operation(operation, 1m, () => run_command("release box"), _ => kill())
+}
+
+// Starts either command at each point in the other. Both have to succeed.
+fn race_commands(one: Str, other: Str) -> (CommandResult, CommandResult) {
+  is_one_first = each(true, false)
+  (first, second) = if is_one_first { (one, other) } else { (other, one) }
+
+  // The pause is short, since the second command may be waiting for the first one's lock.
+  (paused, meanwhile) =
+    pause_at_each_operation(() => run_command(first), () => run_command(second), timeout: 1s)
+
+  later = meanwhile else run_command(second)
+  expect paused.exit_code == 0 and later.exit_code == 0
+  if is_one_first { (paused, later) } else { (later, paused) }
+}
+
+// By this operation, a release of `drop_two_crowds` has its turn and is writing its draft. Any
+// other point in its turn would do.
+const drafting_operation = 40
+
+// Runs `meanwhile` while such a release is stalled with the lock. The release then has to succeed.
+fn during_stalled_release(meanwhile: concurrent fn() -> CommandResult) -> CommandResult? {
+  (stalled, result) = sim.pause_at_file_operation(
+    drafting_operation,
+    1m,
+    () => run_command("release box"),
+    _ => {
+      expect mode_of("box/holding/draft") is not none
+      meanwhile()
+    },
+  )
+
+  expect stalled.exit_code == 0
+  result
+}
+
+const busy = CommandResult { exit_code: 3, stderr: "crowds: another release is still running\n" }
 
 test "a release that's killed at any point is finished by the next" with scenarios {
   with_box(() => {
     drop_two_crowds()
-    operation = each(1..=most_operations)
-    was_killed = kill_release_at(operation)
-    if operation == most_operations { expect not was_killed }  // So no point was left out.
+    kill_at_each_operation("release box")
     power_cut = each("never", "before staff collect", "after staff collect")
     if power_cut == "before staff collect" { power_loss() }
 
@@ -695,7 +741,7 @@ test "a release that's killed at any point is finished by the next" with scenari
 test "a batch that a power cut takes back comes again with the same names" with scenarios {
   with_box(() => {
     drop_two_crowds()
-    _ = kill_release_at(each(1..=most_operations))
+    kill_at_each_operation("release box")
     copied = files_in("box/released")
     power_loss()
     expect run_command("release box").exit_code == 0
@@ -709,7 +755,7 @@ test "whatever fails while a killed release is finished, nothing is repeated" (o
     with scenarios {
   with_box(() => {
     drop_two_crowds()
-    _ = kill_release_at(operation)
+    kill_release_at(operation)
     _ = simulate(() => run_command("release box"))
     early = collect_batches()
     expect early + recover() == ["a", "b", "c", "d"]
@@ -744,7 +790,7 @@ test "whatever happens to the settings, no crowd is smaller than a member was pr
           dropped += 1
         }
         :released => _ = run_command("release box")
-        :release_killed(operation) => _ = kill_release_at(operation)
+        :release_killed(operation) => kill_release_at(operation)
         :settings_lost => {
           remove_file(settings_path)
           crowd_size = none
@@ -797,19 +843,12 @@ test "kiosks that drop and release at once, and fail, repeat and lose nothing" w
 test "a stalled release holds up other releases, but never a drop" with scenarios {
   with_box(() => {
     drop_two_crowds()
-    (first, second) = sim.pause_at_file_operation(
-      40,
-      1m,
-      () => run_command("release box"),
-      _ => {
-        drop_comment("late", office: "Pier")
-        run_command("release box --wait 1s")
-      },
-    )
+    second = during_stalled_release(() => {
+      drop_comment("late", office: "Pier")
+      run_command("release box --wait 1s")
+    })
 
-    expect first.exit_code == 0
-    expect second
-      == CommandResult { exit_code: 3, stderr: "crowds: another release is still running\n" }
+    expect second == busy
     expect run_command("release box").exit_code == 0
     expect collect_batches() == ["a", "alone", "b", "c", "d", "late"]
   })
@@ -818,14 +857,10 @@ test "a stalled release holds up other releases, but never a drop" with scenario
 test "a release doesn't disturb a drop that's under way" with scenarios {
   with_box(() => {
     drop_comment("a")
-    operation = each(1..=30)
-    (_, meanwhile) = sim.pause_at_file_operation(
-      operation,
-      1m,
-      () => drop_comment("b"),
-      _ => run_command("release box").exit_code,
-    )
-    expect meanwhile is none or (meanwhile == 0 and operation < 30)
+    (_, meanwhile) =
+      pause_at_each_operation(() => drop_comment("b"), () => run_command("release box").exit_code)
+
+    expect meanwhile is none or meanwhile == 0
     expect run_command("release box").exit_code == 0
     expect collect_batches() == ["a", "b"]
   })
@@ -1071,15 +1106,7 @@ test "a dry run reports skipped files, and is refused, as a release is" with sce
 test "a dry run waits its turn" with scenarios {
   with_box(() => {
     drop_two_crowds()
-    (_, hasty) = sim.pause_at_file_operation(
-      40,
-      1m,
-      () => run_command("release box"),
-      _ => run_command("release box --dry-run --wait 1s"),
-    )
-
-    expect hasty
-      == CommandResult { exit_code: 3, stderr: "crowds: another release is still running\n" }
+    expect during_stalled_release(() => run_command("release box --dry-run --wait 1s")) == busy
   })
 }
 
@@ -1087,18 +1114,7 @@ test "a dry run that races a release sees the box before it or after it" with sc
   with_box(() => {
     drop_two_crowds()
     before = dry_run()
-    commands = ["release box --dry-run", "release box"]
-    first = each(0, 1)
-    (paused, meanwhile) = sim.pause_at_file_operation(
-      each(1..=most_operations),
-      1s,
-      () => run_command(commands[first]),
-      _ => run_command(commands[1 - first]),
-    )
-
-    other = meanwhile else run_command(commands[1 - first])
-    expect paused.exit_code == 0 and other.exit_code == 0
-    listed = if first == 0 { paused } else { other }
+    (listed, _) = race_commands("release box --dry-run", "release box")
     expect listed == before or listed == CommandResult { stdout: "0 would leave, 1 would wait\n" }
     expect collect_batches() == ["a", "b", "c", "d"]
   })
@@ -1114,9 +1130,7 @@ test "wherever a release was killed, a dry run lists just what the next one will
     set_clock("2028-06-01T12:00:00Z")
     drop_comment("a", day: "2027-01-09")
     drop_comment("b", day: "2027-02-09")
-    operation = each(1..=most_operations)
-    was_killed = kill_release_at(operation, "release box --widen")
-    if operation == most_operations { expect not was_killed }  // So no point was left out.
+    kill_at_each_operation("release box --widen")
     if each(false, true) { power_loss() }
 
     // This would join the other two, unless they've been claimed.
@@ -1289,19 +1303,15 @@ test "a comment that's dropped after its office moved never lands in the old dis
     with scenarios {
   with_box(() => {
     for text in ["a", "b"] { drop_comment(text, office: "Oak") }
-    operation = each(1..=most_operations)
-    (result, meanwhile) = sim.pause_at_file_operation(
-      operation,
-      1m,
+    (result, meanwhile) = pause_at_each_operation(
       () => run_command(by_district),
-      _ => {
+      () => {
         moved = run_command("setup box --crowd 2 --office Oak=South")
         drop_comment("late", office: "Oak")
         moved
       },
     )
 
-    if operation == most_operations { expect meanwhile is none }  // So no point was left out.
     expect result.exit_code == 0 and (meanwhile is none or meanwhile == CommandResult {})
     expect places().join(" ") is "South/a South/b South/late" | "South/a South/b"
       | "North/a North/b"
@@ -1324,9 +1334,7 @@ test "a claimed batch is delivered as it was laid out, whatever the next release
   with_box(() => {
     for text in ["a", "b"] { drop_comment(text) }
     (first, next) = each((by_district, "release box"), ("release box", by_district))
-    operation = each(1..=most_operations)
-    was_killed = kill_release_at(operation, first)
-    if operation == most_operations { expect not was_killed }  // So no point was left out.
+    kill_at_each_operation(first)
     if each(false, true) { power_loss() }
     writer = if has_claimed_batch() or not released().is_empty() { first } else { next }
     expect run_command(next).exit_code == 0
@@ -1340,19 +1348,10 @@ test "releases with and without --by-district race, and one of them lays out the
     with scenarios {
   with_box(() => {
     for text in ["a", "b"] { drop_comment(text) }
-    commands = [by_district, "release box"]
-    first = each(0, 1)
-    (paused, meanwhile) = sim.pause_at_file_operation(
-      each(1..=most_operations),
-      1s,
-      () => run_command(commands[first]),
-      _ => run_command(commands[1 - first]),
-    )
-
-    other = meanwhile else run_command(commands[1 - first])
-    expect paused.exit_code == 0 and other.exit_code == 0
-    winner = if paused.stdout.starts_with("released") { first } else { 1 - first }
-    expect places().join(" ") == ["North/a North/b", "/a /b"][winner]
+    (sorted, flat) = race_commands(by_district, "release box")
+    is_sorted = sorted.stdout.starts_with("released")
+    expect flat.stdout.starts_with("released") != is_sorted
+    expect places().join(" ") == if is_sorted { "North/a North/b" } else { "/a /b" }
   })
 }
 
@@ -1602,12 +1601,9 @@ test "a file that's lost before the last original goes keeps its whole batch fro
     with scenarios {
   with_box(() => {
     for text in ["a", "b"] { drop_comment(text) }
-    operation = each(1..=most_operations)
-    (result, was_damaged) = sim.pause_at_file_operation(
-      operation,
-      1m,
+    (result, was_damaged) = pause_at_each_operation(
       () => run_command("release box"),
-      _ => {
+      () => {
         files = files_in("box/holding").keys().filter(path => path.ends_with(".txt"))
         if files.is_empty() or files_in("box/holding/waiting").is_empty() { return false }
         remove_file(files[0])
@@ -1615,7 +1611,6 @@ test "a file that's lost before the last original goes keeps its whole batch fro
       },
     )
 
-    if operation == most_operations { expect was_damaged is none }  // So no point was left out.
     if was_damaged == true {
       expect result.exit_code == 1 and released().is_empty()
     } else {
