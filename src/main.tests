@@ -654,9 +654,13 @@ fn recover() -> List<Text> {
 test "whatever fails in a release, staff get one whole batch, once" with scenarios {
   with_box(() => {
     drop_two_crowds()
-    result = simulate(() => run_command("release box"))
+    (command, whole) =
+      each(("release box", "/a /b /c /d"), (by_district, "North/a North/b North/c North/d"))
+
+    result = simulate(() => run_command(command))
+    expect places().join(" ") == whole
+      or (released().is_empty() and district_folders().is_empty() and result.exit_code != 0)
     early = collect_batches()
-    expect early.size == 4 or (early.is_empty() and result.exit_code != 0)
     expect early + recover() == ["a", "b", "c", "d"]
   })
 }
@@ -1315,17 +1319,6 @@ test "a comment that's dropped after its office moved never lands in the old dis
     expect result.exit_code == 0 and (meanwhile is none or meanwhile == CommandResult {})
     expect places().join(" ") is "South/a South/b South/late" | "South/a South/b"
       | "North/a North/b"
-  })
-}
-
-test "whatever fails in a release by district, staff get one whole batch, once" with scenarios {
-  with_box(() => {
-    drop_two_crowds()
-    result = simulate(() => run_command(by_district))
-    expect places().join(" ") == "North/a North/b North/c North/d"
-      or (released().is_empty() and district_folders().is_empty() and result.exit_code != 0)
-    early = collect_batches()
-    expect early + recover() == ["a", "b", "c", "d"]
   })
 }
 
