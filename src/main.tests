@@ -1,76 +1,19 @@
 // These tests run the real main on a simulated machine.
 import file_details
 import io
-import sim
 import tasks
-import time
-import unix
 import server/scenarios {
-  CommandResult, check_all_or_nothing, check_concurrent, checkpoint, kill, main_host, move_clock,
-  power_loss, read_file, remove_file, run_command, start_command, wait, write_file,
+  CommandResult, check_all_or_nothing, check_concurrent, main_host, move_clock, power_loss,
+  read_file, remove_file, run_command, start_command, wait, write_file,
 }
-
-const setup = "setup box --crowd 2 --office Elm=North --office Oak=North --office Pier=South"
-const by_district = "release box --by-district"
-const settings_path = "box/holding/settings.json"
-
-fn on_new_machine(scene: fn()) { scenarios.run(main, autostart: false, scene) }
-
-// Runs a scene with a box whose crowd size is 2.
-fn with_box(scene: fn()) {
-  on_new_machine(() => {
-    expect run_command(setup) == CommandResult {}
-    scene()
-  })
-}
-
-// The same, on a machine whose TZ is `zone_rule`.
-fn with_box_in_zone(zone_rule: Str, scene: fn()) {
-  scenarios.run(main, autostart: false, settings: ["TZ={zone_rule}"], () => {
-    expect run_command(setup) == CommandResult {}
-    scene()
-  })
-}
-
-// The text of each file below a folder, by its path.
-fn files_in(folder: Str) -> Map<Text, Text> {
-  main_host().edit_disk(disk => {
-    var found = Map<Text, Text>()
-    for path, contents in disk.files {
-      if path.starts_with("{folder}/") { found[path] = contents.utf8_lossy() }
-    }
-
-    found
-  })
-}
-
-// Writes the files that `files_in` found, as they were then.
-fn put_back(files: Map<Text, Text>) {
-  for path, contents in files { write_file(path, contents) }
-}
-
-// The name of the one batch that staff have.
-fn batch_name() -> Text {
-  [name] = main_host().run_function(() => io.list_names("box/released")) else {
-    panic("expected one batch")
-  }
-
-  name
-}
-
-fn drop_comment(text: Str, office: Str = "Elm", language: Str = "en", day: Str = "2027-01-09") {
-  command = "drop box --office {office} --language {language} --date {day}"
-  expect run_command(command, input: text) == CommandResult {}
-}
-
-// What staff can read, whatever the files are called.
-fn released() -> List<Text> { files_in("box/released").values().sorted() }
-
-// A released file, for a comment that `drop_comment` made with its usual labels.
-fn sharp(text: Str) -> Text { "Office: Elm\nLanguage: en\nDay: 2027-01-09\n\n{text}\n" }
-
-fn refusal(message: Str) -> CommandResult {
-  CommandResult { exit_code: 1, stderr: "crowds: {message}\n" }
+import ./scenes/helpers {
+  Cards, Operation, batch_name, busy, by_district, claim_waiting, claim_without_removing,
+  collect_batches, district_folders, drop_comment, drop_two_crowds, dry_run, during_stalled_release,
+  edit_settings, expect_damaged, files_in, has_claimed_batch, kill_at_each_operation,
+  kill_release_at, mode_of, on_new_machine, pause_at_each_operation, places, promise_refusal,
+  put_back, race_commands, refusal, released, released_crowds, seen_by_staff, set_clock,
+  set_up_north, settings_path, setup, sharp, undelivered, waiting_id, with_box, with_box_in_zone,
+  with_old_comments, within_batch, write_manifest, write_older_comment, write_waiting,
 }
 
 test "a second setup adds and moves offices, but can't change the crowd size" with scenarios {
@@ -140,12 +83,6 @@ test "a dropped comment is kept with its district and promise, through a power l
     expect files_in("box/holding/waiting").values()
       == [`{"origin":` + origin + `,"text":"Muito lento","promised":2}`]
   })
-}
-
-// Sets the machine's clock to a time such as 2027-01-31T23:30:00Z.
-fn set_clock(text: Str) {
-  moment = time.parse(text) else panic("that isn't a time")
-  move_clock(moment - Moment.from_ms(checkpoint().at))
 }
 
 test "a drop with no date is labeled with the kiosk's day, on either side of midnight"
@@ -314,23 +251,6 @@ test "the names that staff get owe nothing to the names that comments waited und
   })
 }
 
-// The details of each file and folder, by its path, in the folders that `may_enter` allows. Times
-// of access are left out, since looking changes them.
-fn disk_details(may_enter: concurrent fn(Str) -> Bool) -> Map<Text, unix.Metadata> {
-  main_host().run_function(() => Map.of(io.walk(".", may_enter), entry => {
-    details = file_details.metadata(entry.path, follow: false) else panic("it's missing")
-    (copy entry.name, unix.Metadata { ..details, accessed: details.modified })
-  }))
-}
-
-// All that someone who can't open box/holding can find out, including that folder's own times.
-fn seen_by_staff() -> Map<Text, unix.Metadata> { disk_details(folder => folder != "box/holding") }
-
-// The details of everything on the machine, and the text of each file in the box.
-fn snapshot() -> (Map<Text, unix.Metadata>, Map<Text, Text>) {
-  (disk_details(_ => true), files_in("box"))
-}
-
 test "staff see no trace of a drop, or of a release that has nothing for them" with scenarios {
   with_box(() => {
     for text in ["a", "b"] { drop_comment(text) }
@@ -356,10 +276,6 @@ test "staff see no trace of a drop that fails or dies" with scenarios {
     _ = simulate(() => run_command(command, input: "a"))
     expect seen_by_staff() == before
   })
-}
-
-fn mode_of(path: Path) -> Int? {
-  main_host().run_function(() => file_details.metadata(path, follow: false)?.mode)
 }
 
 // Expects a drop and a release, even a dry run, to be refused, and to change no file.
@@ -445,20 +361,6 @@ test "staff who can write in the box can't swap in a smaller crowd size" with sc
   })
 }
 
-fn set_up_north(crowd_size: Int) -> CommandResult {
-  run_command("setup box --crowd {crowd_size} --office Elm=North --office Oak=North")
-}
-
-// Changes the crowd size behind the program's back.
-fn edit_settings(crowd_size: Int) {
-  districts = `"districts":{"Elm":"North","Oak":"North"}`
-  write_file(settings_path, "\{\"crowd_size\":{crowd_size},{districts}}")
-}
-
-fn promise_refusal(promised: Int) -> CommandResult {
-  refusal("a waiting comment was promised a crowd of {promised}: correct the settings")
-}
-
 test "a release is refused while the settings give less than was promised" with scenarios {
   on_new_machine(() => {
     expect set_up_north(17) == CommandResult {}
@@ -496,11 +398,6 @@ test "a comment keeps its promise if the settings shrink while it's being typed"
     kiosk.close_input()
     expect kiosk.wait_for_exit(1m) == 0 and run_command("release box") == promise_refusal(5)
   })
-}
-
-// Adds a comment as the program saved them before it recorded promises.
-fn write_older_comment(json_text: Str) {
-  write_waiting(1, "Elm North en 2027-01-09", json_text, promised: none)
 }
 
 test "a comment with no recorded promise goes by the settings" with scenarios {
@@ -608,37 +505,6 @@ test "a waiting comment keeps its district when its office moves" with scenarios
   })
 }
 
-// The texts that staff have been given, by their folder and their heading.
-fn released_crowds() -> Map<(Text, Text), List<Text>> {
-  var found = Map<(Text, Text), List<Text>>()
-  for path, contents in files_in("box/released") {
-    (heading, some(text)) = contents.cut_text("\n\n") else panic("there's no heading")
-    found.get_or_insert((path.cut_last('/').0, heading), []).push(text.trim())
-  }
-
-  found
-}
-
-// Moves every batch out of the box, as staff may, and returns the comments' texts. Each batch,
-// and each folder in one, has to be made of crowds by itself.
-fn collect_batches() -> List<Text> {
-  collected = released_crowds().values()
-  expect collected.all(crowd => crowd.size >= 2)
-  main_host().run_function(() => {
-    for name in io.list_names("box/released") { io.remove_tree("box/released/{name}") }
-  })
-
-  collected.join([]).sorted()
-}
-
-// Leaves a and b in one crowd, c and d in another, and one comment alone.
-fn drop_two_crowds() {
-  for text in ["a", "b"] { drop_comment(text) }
-  drop_comment("c", office: "Oak", language: "so")
-  drop_comment("d", office: "Oak", language: "vi")
-  drop_comment("alone", office: "Pier")
-}
-
 // Does what the next kiosk would, and returns the rest of the comments that staff get. Nothing may
 // come after those, even if the power fails, and only the lone comment may be left.
 fn recover() -> List<Text> {
@@ -664,67 +530,6 @@ test "whatever fails in a release, staff get one whole batch, once" with scenari
     expect early + recover() == ["a", "b", "c", "d"]
   })
 }
-
-// No command in these tests makes this many file operations.
-const most_operations = 200
-
-// Runs the test again for each of `first`'s file operations, and runs `meanwhile` just before that
-// one, for `timeout` at most. The second result is none in the runs where `first` isn't paused.
-fn pause_at_each_operation<A, B>(
-  first: concurrent fn() -> A,
-  meanwhile: concurrent fn() -> B,
-  timeout: Duration = 1m,
-) -> (A, B?) {
-  operation = each(1..=most_operations)
-  results = sim.pause_at_file_operation(operation, timeout, first, _ => meanwhile())
-  if operation == most_operations { expect results.1 is none }  // So no point was left out.
-  results
-}
-
-fn kill_at_each_operation(command: Str) {
-  _ = pause_at_each_operation(() => run_command(command), () => kill())
-}
-
-// Kills a release just before its nth file operation, unless it has ended by then.
-fn kill_release_at(operation: Int) {
-  _ = sim.pause_at_file_operation(operation, 1m, () => run_command("release box"), _ => kill())
-}
-
-// Starts either command at each point in the other. Both have to succeed.
-fn race_commands(one: Str, other: Str) -> (CommandResult, CommandResult) {
-  is_one_first = each(true, false)
-  (first, second) = if is_one_first { (one, other) } else { (other, one) }
-
-  // The pause is short, since the second command may be waiting for the first one's lock.
-  (paused, meanwhile) =
-    pause_at_each_operation(() => run_command(first), () => run_command(second), timeout: 1s)
-
-  later = meanwhile else run_command(second)
-  expect paused.exit_code == 0 and later.exit_code == 0
-  if is_one_first { (paused, later) } else { (later, paused) }
-}
-
-// By this operation, a release of `drop_two_crowds` has its turn and is writing its draft. Any
-// other point in its turn would do.
-const drafting_operation = 40
-
-// Runs `meanwhile` while such a release is stalled with the lock. The release then has to succeed.
-fn during_stalled_release(meanwhile: concurrent fn() -> CommandResult) -> CommandResult? {
-  (stalled, result) = sim.pause_at_file_operation(
-    drafting_operation,
-    1m,
-    () => run_command("release box"),
-    _ => {
-      expect mode_of("box/holding/draft") is not none
-      meanwhile()
-    },
-  )
-
-  expect stalled.exit_code == 0
-  result
-}
-
-const busy = CommandResult { exit_code: 3, stderr: "crowds: another release is still running\n" }
 
 test "a release that's killed at any point is finished by the next" with scenarios {
   with_box(() => {
@@ -752,8 +557,6 @@ test "a batch that a power cut takes back comes again with the same names" with 
     expect copied.is_empty() or files_in("box/released") == copied
   })
 }
-
-type Operation = Int where 1 <= it <= most_operations
 
 test "whatever fails while a killed release is finished, nothing is repeated" (operation: Operation)
     with scenarios {
@@ -938,34 +741,6 @@ test "however little room there is, a command works or leaves the box as it was"
   })
 }
 
-// Runs a scene early in 2027, with a box of 13 comments from several quarters and years.
-fn with_old_comments(scene: fn()) {
-  with_box(() => {
-    set_clock("2027-01-09T12:00:00Z")
-    origins = [
-      ("Elm", "en", "2025-05-06"),
-      ("Elm", "en", "2025-05-06"),
-      ("Elm", "so", "2025-01-01"),
-      ("Elm", "so", "2025-03-31"),
-      ("Elm", "vi", "2025-07-01"),
-      ("Oak", "am", "2025-09-30"),
-      ("Pier", "es", "2025-03-31"),
-      ("Pier", "es", "2025-04-01"),
-      ("Oak", "en", "2024-02-29"),
-      ("Pier", "en", "2024-12-31"),
-      ("Oak", "en", "2025-12-31"),
-      ("Elm", "en", "2999-01-05"),
-      ("Elm", "en", "2999-02-05"),
-    ]
-
-    for index, (office, language, day) in origins {
-      drop_comment("{index + 1}", office, language, day)
-    }
-
-    scene()
-  })
-}
-
 test "a release that widens puts all of its crowds in one batch" with scenarios {
   with_old_comments(() => {
     result = run_command("release box --widen")
@@ -1064,15 +839,6 @@ test "only a release that widens needs to know its time zone" with scenarios {
   })
 }
 
-// Does a dry run, which has to leave every file and folder as it was.
-fn dry_run(options: Str = "") -> CommandResult {
-  before = snapshot()
-  wait(1m)
-  result = run_command("release box {options} --dry-run")
-  expect snapshot() == before
-  result
-}
-
 test "a dry run lists each crowd that would leave, and the totals" with scenarios {
   with_old_comments(() => {
     day = "2\tOffice: Elm\tLanguage: en\tDay: 2025-05-06\n"
@@ -1124,10 +890,6 @@ test "a dry run that races a release sees the box before it or after it" with sc
   })
 }
 
-const undelivered = "crowds: a batch is still to be delivered, and isn't listed\n"
-
-fn has_claimed_batch() -> Bool { not files_in("box/holding/claim/batch").is_empty() }
-
 test "wherever a release was killed, a dry run lists just what the next one will add"
     with scenarios {
   with_box(() => {
@@ -1149,22 +911,6 @@ test "wherever a release was killed, a dry run lists just what the next one will
     expect run_command("release box --widen").exit_code == 0
     expect collect_batches().join("") == if is_taken { "ab" } else { "abc" }
   })
-}
-
-// Leaves the waiting crowds in a claimed batch, as if its release had been killed just then.
-fn claim_waiting(options: Str = "") {
-  originals = files_in("box/holding/waiting")
-  main_host().run_function(() => io.remove("box/released"))
-  expect run_command("release box {options}").exit_code == 1 and has_claimed_batch()
-  main_host().run_function(() => io.make_folders("box/released"))
-  put_back(originals)
-}
-
-// Leaves a and b in a claimed batch. Their originals are still waiting, and it returns their paths.
-fn claim_without_removing() -> List<Text> {
-  for text in ["a", "b"] { drop_comment(text) }
-  claim_waiting()
-  files_in("box/holding/waiting").keys()
 }
 
 test "like a release, a dry run doesn't mind a claimed comment's promise or file" with scenarios {
@@ -1211,19 +957,6 @@ test "whatever fails in a dry run, it changes nothing and gives no wrong totals"
   })
 }
 
-table Office | title: Str {
-  elm        | "Elm"
-  oak        | "Oak"
-  pier       | "Pier"
-}
-
-type Tongue = en | so | vi
-
-// `month` counts from January 2025, and the clock will be in May 2026.
-data Card { office: Office, tongue: Tongue, month: MonthNumber }
-type MonthNumber = Int where 0 <= it < 24
-type Cards = List<Card> where it.size <= 14
-
 test "a release makes exactly the crowds that its dry run listed" (cards: Cards) with scenarios {
   options = each("", "--widen", "--widen --through 2025-09-30")
   with_box(() => {
@@ -1240,26 +973,6 @@ test "a release makes exactly the crowds that its dry run listed" (cards: Cards)
     totals = "{released().size} would leave, {files_in("box/holding/waiting").size} would wait\n"
     expect listed == CommandResult { stdout: lines + totals }
   })
-}
-
-// The rest of a path after box/released/BATCH/.
-fn within_batch(path: Str) -> Text { path.split('/').list()[3..].join("/") }
-
-// Where each comment lies in its batch, as in "North/a", or "/a" at the top.
-fn places() -> List<Text> {
-  found = files_in("box/released")
-    .map((path, contents) => { "{within_batch(path.cut_last('/').0)}/{contents.lines()[4]}" })
-
-  found.sorted()
-}
-
-// The folders in staff's batches, even any that are empty.
-fn district_folders() -> List<Text> {
-  folders = seen_by_staff().filter((path, details) => {
-    path.starts_with("box/released/") and path.count("/") > 2 and details.kind is :folder
-  })
-
-  folders.keys().map(path => within_batch(path)).sorted()
 }
 
 test "--by-district sorts a batch, and changes neither its files nor its report" with scenarios {
@@ -1491,16 +1204,6 @@ test "whenever an office moves, the listed folders are made, and follow headings
     put_back(originals)
     expect run_command("release box {options}").exit_code == 0 and released() == sorted
   })
-}
-
-// Expects a dry run and a release to report a damaged claim, and to do nothing else.
-fn expect_damaged(options: Str = "") {
-  before = snapshot()
-  result = dry_run(options)
-  expect result.exit_code == 1 and result.stdout == "" and result.stderr.lines().size == 1
-  expect result.stderr.contains("damaged") and result.stderr.contains("box/holding/claim")
-  expect run_command("release box {options}") == result
-  expect snapshot() == before
 }
 
 test "a claimed batch that has lost comments stays until they're put back" with scenarios {
@@ -1747,27 +1450,6 @@ test "a dry run keeps languages together, and sorts moved and unknown offices" w
       + "9\tFolder: North\n7\tFolder: South\n19 would leave, 2 would wait\n"
     expect dry_run("--by-district") == CommandResult { stdout }
   })
-}
-
-// Adds a waiting comment behind the program's back, from an origin such as "Elm North en
-// 2027-01-09". `json_text` is its words as JSON spells them. An older program recorded no promise.
-fn write_waiting(number: Int, origin: Str, json_text: Str, promised: Int?) {
-  [office, district, language, day] = origin.words().list() else panic("expected four words")
-  place = "\"office\":\"{office}\",\"district\":\"{district}\""
-  labels = "\{{place},\"language\":\"{language}\",\"day\":\"{day}\"}"
-  promise = if promised is some(size) { ",\"promised\":{size}" } else { "" }
-  saved = "\{\"origin\":{labels},\"text\":\"{json_text}\"{promise}}"
-  write_file("box/holding/waiting/{waiting_id(number)}", saved)
-}
-
-// The name of the file that `write_waiting` gives this number.
-fn waiting_id(number: Int) -> Text { "{number.zero_pad(32)}.json" }
-
-// Writes a claim's list behind the program's back.
-fn write_manifest(batch_name: Str, ids: [Text]) {
-  listed = ids.map(id => "\"{id}\"").join(",")
-  manifest = "\{\"batch_name\":\"{batch_name}\",\"ids\":[{listed}]}"
-  write_file("box/holding/claim/manifest.json", manifest)
 }
 
 test "one box goes through lost settings, an inherited claim, a stray file and a damaged claim"
