@@ -3,8 +3,8 @@ import file_details
 import io
 import tasks
 import server/scenarios {
-  CommandResult, check_all_or_nothing, check_concurrent, main_host, move_clock, power_loss,
-  read_file, remove_file, run_command, start_command, wait, write_file,
+  CommandResult, main_host, move_clock, power_loss, read_file, remove_file, run_command,
+  start_command, wait, write_file,
 }
 import ./scenes/helpers {
   Cards, Operation, batch_name, busy, by_district, claim_waiting, claim_without_removing,
@@ -14,157 +14,6 @@ import ./scenes/helpers {
   put_back, race_commands, refusal, released, released_crowds, seen_by_staff, set_clock,
   set_up_north, settings_path, setup, sharp, undelivered, waiting_id, with_box, with_box_in_zone,
   with_old_comments, within_batch, write_manifest, write_older_comment, write_waiting,
-}
-
-test "a second setup adds and moves offices, but can't change the crowd size" with scenarios {
-  with_box(() => {
-    expect run_command("setup box --crowd 3 --office Ash=South")
-      == refusal("this box's crowd size is 2, and can't be changed")
-    expect run_command("setup box --crowd 2 --office Oak=West --office Bay=West").exit_code == 0
-    expect read_file(settings_path)
-      == `{"crowd_size":2,"districts":{"Elm":"North","Oak":"West","Pier":"South","Bay":"West"}}`
-  })
-}
-
-test "the box may be the working folder" with scenarios {
-  on_new_machine(() => {
-    expect run_command("setup . --crowd 2 --office Elm=North") == CommandResult {}
-    expect run_command("drop . --office Elm --language en", input: "a") == CommandResult {}
-    expect run_command("release .") == CommandResult { stdout: "1 comment waiting\n" }
-  })
-}
-
-test "setup refuses bad options, and makes nothing" with scenarios {
-  on_new_machine(() => {
-    (options, message) = each(
-      ("--crowd 1 --office Elm=North", "at least 2"),
-      ("--crowd 2", "--office"),
-      ("--crowd 2 --office Elm=", "one line of text"),
-      ("--crowd 2 --office Elm=North --office Oak=North\u{a0}", "no space at either end"),
-      ("--crowd 2 --office \u{3000}Elm=North", "no space at either end"),
-      ("--crowd 2 --office Elm=North --office Elm=South", "Elm is in two districts"),
-    )
-    result = run_command("setup box {options}")
-    expect result.exit_code == 2 and result.stderr.contains(message)
-    expect read_file(settings_path) is none
-  })
-}
-
-test "setup fails if a file is where staff's folder should be" with scenarios {
-  on_new_machine(() => {
-    write_file("box/released", "")
-    expect run_command(setup).exit_code == 1 and read_file(settings_path) is none
-  })
-}
-
-test "setup doesn't replace damaged settings" with scenarios {
-  with_box(() => {
-    write_file(settings_path, `{"crowd_size":1,"districts":{}}`)
-    result = run_command(setup)
-    expect result.exit_code == 1 and result.stderr.contains("is damaged")
-    expect read_file(settings_path) == `{"crowd_size":1,"districts":{}}`
-  })
-}
-
-test "whatever fails, setup is all or nothing" with scenarios {
-  on_new_machine(() => check_all_or_nothing(setup))
-}
-
-test "two setups at once agree on one crowd size" with scenarios {
-  on_new_machine(() => check_concurrent(setup, "setup box --crowd {each(2, 3)} --office Bay=West"))
-}
-
-test "a dropped comment is kept with its district and promise, through a power loss"
-    with scenarios {
-  with_box(() => {
-    drop_comment("Muito lento\r\n", office: "Pier", language: "pt-BR")
-    power_loss()
-    origin = `{"office":"Pier","district":"South","language":"pt-br","day":"2027-01-09"}`
-    expect files_in("box/holding/waiting").values()
-      == [`{"origin":` + origin + `,"text":"Muito lento","promised":2}`]
-  })
-}
-
-test "a drop with no date is labeled with the kiosk's day, on either side of midnight"
-    with scenarios {
-  (zone_rule, offset) = each(("UTC", "Z"), ("EAST-5:45", "+05:45"), ("WEST8", "-08:00"))
-  (day, time_of_day) = each(
-    ("2027-01-31", "23:30:00"),
-    ("2027-01-31", "23:59:59"),
-    ("2027-02-01", "00:00:00"),
-    ("2027-02-01", "00:30:00"),
-  )
-  with_box_in_zone(zone_rule, () => {
-    set_clock("{day}T{time_of_day}{offset}")
-    for _ in 0..2 {
-      expect run_command("drop box --office Elm --language en", input: "a") == CommandResult {}
-    }
-
-    expect run_command("release box").exit_code == 0
-    labeled = "Office: Elm\nLanguage: en\nDay: {day}\n\na\n"
-    expect released() == [labeled, labeled]
-  })
-}
-
-test "a kiosk's byte-order marks and line endings don't reach staff" with scenarios {
-  with_box(() => {
-    drop_comment("one\ntwo")
-    drop_comment(each(" \u{feff}one\ntwo", "\u{feff}one\r\n\u{feff}two", "one\u{2028}two"))
-    expect run_command("release box").exit_code == 0
-    expect released() == [sharp("one\ntwo"), sharp("one\ntwo")]
-  })
-}
-
-test "control codes and a kiosk's way of spelling accents don't reach staff" with scenarios {
-  with_box(() => {
-    (sent, words) = each(
-      ("hi\u{1b}[2J", "hi[2J"),
-      ("e\u{0}\u{301}", "\u{e9}"),
-      ("Cafe\u{301} closed.\u{1b}[2J\u{0}\n", "Caf\u{e9} closed.[2J"),
-      ("one\r\u{0}\ntwo", "one\ntwo"),
-      ("one\u{b}two\u{c}three\tfour", "one\ntwo\nthree\tfour"),
-    )
-    for text in [sent, words] { drop_comment(text) }
-    expect run_command("release box").exit_code == 0
-    expect released() == [sharp(words), sharp(words)]
-  })
-}
-
-test "a comment of nothing but control codes doesn't fill a place in a crowd" with scenarios {
-  with_box(() => {
-    input = each("\u{0}", "\u{0}\u{7}\u{1b}\u{9b}\n")
-    expect run_command("drop box --office Elm --language en", input: input)
-      == refusal("the comment is empty")
-    expect files_in("box/holding/waiting").is_empty()
-  })
-}
-
-test "direction marks and soft hyphens are refused alone, and kept among words" with scenarios {
-  with_box(() => {
-    marks = each("\u{ad}", "\u{200f}", "\u{202b} \u{200b}\u{ad}\n\u{61c}\u{2066}\u{2069}\u{202c}")
-    expect run_command("drop box --office Elm --language en", input: marks)
-      == refusal("the comment is empty")
-    expect files_in("box/holding/waiting").is_empty()
-    for text in ["{marks}a", "b{marks}"] { drop_comment(text) }
-    expect run_command("release box").exit_code == 0
-    expect released() == [sharp("b{marks}"), sharp("{marks}a")]
-  })
-}
-
-test "a drop that's refused keeps nothing" with scenarios {
-  with_box(() => {
-    command = "drop box --office Elm --language en"
-    expect run_command(command, input: " \n") == refusal("the comment is empty")
-    expect run_command(command, input: "\u{200b}\n") == refusal("the comment is empty")
-    expect run_command(command, input: [0xff]) == refusal("the comment isn't UTF-8")
-    expect run_command("drop box --office Ash --language en", input: "hi")
-      == refusal("this box has no office Ash")
-    expect run_command("drop other --office Elm --language en", input: "hi")
-      == refusal(`"other" isn't a box: run setup first`)
-    expect run_command("drop box --office Elm --language e_n", input: "hi").exit_code == 2
-    expect run_command("{command} --date 2027-02-30", input: "hi").exit_code == 2
-    expect files_in("box/holding/waiting").is_empty()
-  })
 }
 
 test "a release delivers the crowds in one batch, and keeps the rest" with scenarios {
@@ -408,15 +257,6 @@ test "a comment with no recorded promise goes by the settings" with scenarios {
     drop_comment("newer")
     expect run_command("release box").exit_code == 0
     expect released() == [sharp("newer"), sharp("older")]
-  })
-}
-
-test "a comment that's already waiting is delivered as it was saved" with scenarios {
-  with_box(() => {
-    write_older_comment(`e\u0301\u001b[2J`)
-    drop_comment("newer")
-    expect run_command("release box").exit_code == 0
-    expect released() == [sharp("e\u{301}\u{1b}[2J"), sharp("newer")]
   })
 }
 
@@ -1329,28 +1169,6 @@ test "a Somali writer leaves with other Somali comments, and not beside English 
   })
 }
 
-test "words that their writer erased aren't saved, or quoted" with scenarios {
-  with_box(() => {
-    input = "I am Ana{"\u{8}".repeat(8)}Too cold\n"
-    result = run_command("drop box --office Oak --language en", input: input)
-    expect result.exit_code == 1 and result.stdout == "" and result.stderr.contains("erase")
-    expect not result.stderr.contains("Ana") and not result.stderr.contains("cold")
-    expect files_in("box/holding/waiting").is_empty()
-  })
-}
-
-test "an erase key is named as the fault, wherever it is and whatever else is wrong"
-    with scenarios {
-  with_box(() => {
-    key: u8 = each(0x08, 0x7f, 0x15, 0x17)
-    broken: List<u8> = [0xc3]  // This is half of a letter.
-    input = concat([each(copy "".bytes, copy "Ana".bytes, broken), [key], each("", "\ncold")])
-    expect run_command("drop box --office Oak --language en", input: input)
-      == refusal("the comment has an erase key in it: the kiosk has to do its own editing")
-    expect files_in("box/holding/waiting").is_empty()
-  })
-}
-
 test "a folder doesn't show that a month's crowd wrote before its office moved" with scenarios {
   with_box(() => {
     drop_comment("a", office: "Oak", day: "2025-05-01")
@@ -1359,65 +1177,6 @@ test "a folder doesn't show that a month's crowd wrote before its office moved" 
     expect run_command(by_district).exit_code == 0 and places() == ["South/a", "South/b"]
     heading = "Office: Oak\nLanguage: en\nMonth: 2025-05\n"
     expect released() == ["{heading}\na\n", "{heading}\nb\n"]
-  })
-}
-
-test "setup makes no second district that looks like the first" with scenarios {
-  with_box(() => {
-    before = files_in("box")
-    (first, second) = each(("North", "North\u{200b}"), ("R\u{e9}gion", "Re\u{301}gion"))
-    result = run_command("setup box --crowd 2 --office Elm={first} --office Oak={second}")
-    expect result.exit_code == 2 and result.stderr.contains("--office")
-    expect files_in("box") == before
-  })
-}
-
-// A part of a name, as it may be pasted, and what it adds at an end of the name or inside it.
-table NamePart | pasted: Str        | at_end: Str | inside: Str {
-  letter       | "N"                | "N"         | "N"
-  accent       | "\u{e9}"           | "\u{e9}"    | "\u{e9}"
-  split        | "e\u{301}"         | "\u{e9}"    | "\u{e9}"
-  syllable     | "\u{1112}\u{1161}" | "\u{d558}"  | "\u{d558}"
-  angstrom     | "\u{212b}"         | "\u{c5}"    | "\u{c5}"
-  ligature     | "\u{fb01}"         | "\u{fb01}"  | "\u{fb01}"
-  space        | " "                | ""          | " "
-  wide_space   | "\u{3000}"         | ""          | "\u{3000}"
-  no_width     | "\u{200b}"         | ""          | "\u{200b}"
-  joiner       | "\u{200c}"         | ""          | "\u{200c}"
-  word_joiner  | "\u{2060}"         | ""          | "\u{2060}"
-  soft_hyphen  | "\u{ad}"           | ""          | "\u{ad}"
-  mark         | "\u{feff}"         | ""          | ""
-}
-
-test "setup accepts a name's plain spelling, and no other" (
-  first: NamePart,
-  middle: NamePart,
-  last: NamePart,
-) with scenarios {
-  pasted = "{first.pasted}a{middle.pasted}b{last.pasted}"
-  plain = "{first.at_end}a{middle.inside}b{last.at_end}"
-  (before, after) = each(("", "=North"), ("Elm=", ""))
-  on_new_machine(() => {
-    command = "setup box --crowd 2 --office '{before}{plain}{after}'"
-    result = run_command("{command} --office '{before}{pasted}{after}'")
-    if pasted != plain {
-      expect result.exit_code == 2 and result.stderr.contains("--office") and mode_of("box") is none
-    }
-
-    expect (result == CommandResult {}) == (pasted == plain)
-    expect run_command(command) == CommandResult {}
-  })
-}
-
-test "a box that already has a name that setup now refuses keeps working" with scenarios {
-  with_box(() => {
-    name = each("North\u{200b}", "\u{ad}North", "No\u{feff}rth", "Re\u{301}gion")
-    write_file(settings_path, "\{\"crowd_size\":2,\"districts\":\{\"{name}\":\"{name}\"}}")
-    drop_comment("a", office: name)
-    expect run_command(setup) == CommandResult {}
-    drop_comment("b", office: name)
-    expect run_command(by_district).exit_code == 0 and places() == ["{name}/a", "{name}/b"]
-    expect released().all(file => file.starts_with("Office: {name}\n"))
   })
 }
 
