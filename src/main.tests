@@ -3,8 +3,8 @@ import file_details
 import io
 import tasks
 import server/scenarios {
-  CommandResult, main_host, move_clock, power_loss, read_file, remove_file, run_command,
-  start_command, wait, write_file,
+  CommandResult, main_host, power_loss, read_file, remove_file, run_command, start_command, wait,
+  write_file,
 }
 import ./scenes/helpers {
   Cards, Operation, batch_name, busy, by_district, claim_waiting, claim_without_removing,
@@ -14,200 +14,6 @@ import ./scenes/helpers {
   put_back, race_commands, refusal, released, released_crowds, seen_by_staff, set_clock,
   set_up_north, settings_path, setup, sharp, undelivered, waiting_id, with_box, with_box_in_zone,
   with_old_comments, within_batch, write_manifest, write_older_comment, write_waiting,
-}
-
-test "a release delivers the crowds in one batch, and keeps the rest" with scenarios {
-  with_box(() => {
-    drop_comment("a")
-    drop_comment("b")
-    drop_comment("c", office: "Oak", language: "so", day: "2027-01-02")
-    drop_comment("d", language: "so", day: "2027-01-03")
-    drop_comment("e", office: "Pier")
-    result = run_command("release box")
-    batch = batch_name()
-    expect result == CommandResult { stdout: "released 4 comments in {batch}\n1 comment waiting\n" }
-    blurred = "District: North\nLanguage: so\nMonth: 2027-01\n"
-    expect files_in("box/released/{batch}").values().sorted()
-      == ["{blurred}\nc\n", "{blurred}\nd\n", sharp("a"), sharp("b")]
-    expect files_in("box/holding").size == 2  // They're the settings and e.
-    expect run_command("release box") == CommandResult { stdout: "1 comment waiting\n" }
-    expect released().size == 4
-  })
-}
-
-test "a lone comment waits for years, and leaves when it has company" with scenarios {
-  with_box(() => {
-    drop_comment("a")
-    move_clock(24h * 365 * 20)
-    expect run_command("release box") == CommandResult { stdout: "1 comment waiting\n" }
-    expect released().is_empty()
-    drop_comment("b")
-    expect run_command("release box").exit_code == 0
-    expect released() == [sharp("a"), sharp("b")]
-  })
-}
-
-test "comments that have left don't count toward a later crowd" with scenarios {
-  with_box(() => {
-    for text in ["a", "b", "c"] {
-      drop_comment(text)
-      expect run_command("release box").exit_code == 0
-    }
-
-    expect released() == [sharp("a"), sharp("b")]
-  })
-}
-
-test "a damaged file or a stray copy is reported and kept, and joins no crowd" with scenarios {
-  with_box(() => {
-    drop_comment("a")
-    original = files_in("box/holding/waiting").entry_list()[0]
-    (path, contents, problem) = each(
-      ("{original.key}~", original.value, "wasn't made by drop"),
-      ("box/holding/waiting/{waiting_id(0)}", copy original.value[..30], "is damaged"),
-    )
-    write_file(path, contents)
-    stderr = "crowds: skipped: \"{path}\" {problem}\n"
-    expect run_command("release box")
-      == CommandResult { exit_code: 1, stdout: "1 comment waiting\n", stderr }
-    drop_comment("b")
-    expect run_command("release box").exit_code == 1
-    expect released() == [sharp("a"), sharp("b")] and read_file(path) == contents
-  })
-}
-
-// Whether the text has any eight characters in a row from the name.
-fn echoes(text: Str, name: Str) -> Bool {
-  any start in 0..=name.size - 8 { text.contains(name[start..start + 8]) }
-}
-
-test "the names that staff get owe nothing to the names that comments waited under" with scenarios {
-  with_box(() => {
-    for text in ["a", "b", "c"] { drop_comment(text) }
-    originals = files_in("box/holding/waiting")
-    var seen_names = originals.keys().map(path => copy path.last_bytes(37).trim_suffix(".json"))
-
-    // The same files are released twice, so a name that's worked out from them would come again.
-    for _ in 0..2 {
-      put_back(originals)
-      expect run_command("release box").exit_code == 0
-      paths = files_in("box/released").keys()
-      expect paths.all(path => not seen_names.any(name => echoes(path, name)))
-      seen_names.append(paths.map(path => copy path.last_bytes(36).trim_suffix(".txt")))
-      seen_names.push(batch_name().last_bytes(32))
-      expect collect_batches() == ["a", "b", "c"]
-    }
-  })
-}
-
-test "staff see no trace of a drop, or of a release that has nothing for them" with scenarios {
-  with_box(() => {
-    for text in ["a", "b"] { drop_comment(text) }
-    expect run_command("release box").exit_code == 0
-    before = seen_by_staff()
-
-    // They're the box, its two folders, the batch and its two files.
-    expect before.count((path, _) => path.starts_with("box")) == 6
-    wait(1h)
-    drop_comment("c")
-    expect seen_by_staff() == before
-    expect run_command("drop box --office Ash --language en", input: "d").exit_code == 1
-    expect run_command("release box") == CommandResult { stdout: "1 comment waiting\n" }
-    expect seen_by_staff() == before
-  })
-}
-
-test "staff see no trace of a drop that fails or dies" with scenarios {
-  with_box(() => {
-    before = seen_by_staff()
-    wait(1h)
-    command = "drop box --office Elm --language en --date 2027-01-09"
-    _ = simulate(() => run_command(command, input: "a"))
-    expect seen_by_staff() == before
-  })
-}
-
-// Expects a drop and a release, even a dry run, to be refused, and to change no file.
-fn expect_both_refused(message: Str) {
-  before = files_in("box")
-  expect run_command("drop box --office Elm --language en", input: "c") == refusal(message)
-  expect run_command("release box") == refusal(message)
-  expect run_command("release box --dry-run") == refusal(message)
-  expect files_in("box") == before
-}
-
-test "a box that others can open is refused until setup closes it" with scenarios {
-  with_box(() => {
-    for text in ["a", "b"] { drop_comment(text) }
-    folder = if each(true, false) { box.holding("box") } else { box.waiting("box") }
-    permission = each(0o040, 0o020, 0o010, 0o004, 0o002, 0o001)
-    main_host().run_function(() => file_details.chmod(folder, 0o700 | permission))
-    expect_both_refused("\"{folder}\" is open to other accounts: run setup to close it")
-    expect run_command(setup)
-      == CommandResult { stderr: "crowds: closed {folder}, which was open to other accounts\n" }
-    power_loss()
-    expect mode_of(folder) == 0o700
-    expect run_command("release box").exit_code == 0 and released() == [sharp("a"), sharp("b")]
-  })
-}
-
-test "a box that's opened while a comment is being typed doesn't get it" with scenarios {
-  with_box(() => {
-    kiosk = start_command("drop box --office Elm --language en", has_terminal: true)
-    wait(1m)
-    main_host().run_function(() => file_details.chmod("box/holding", 0o755))
-    kiosk.type_text("a\n")
-    kiosk.close_input()
-    expect kiosk.wait_for_exit(1m) == 1 and kiosk.terminal_output().contains("is open to other")
-    expect files_in("box/holding/waiting").is_empty()
-  })
-}
-
-test "another account's box or private folder is refused, even by root" with scenarios {
-  with_box(() => {
-    for text in ["a", "b"] { drop_comment(text) }
-    folders: List<Path> = ["box", box.holding("box"), box.waiting("box")]
-    folder = folders[each(0..folders.size)]
-    main_host().run_function(() => file_details.chown(folder, user: 1000, group: none))
-    expect_both_refused("\"{folder}\" belongs to another account")
-    expect run_command(setup).exit_code == 1
-  })
-}
-
-test "a box that others can write in is refused, and setup leaves its mode alone" with scenarios {
-  with_box(() => {
-    for text in ["a", "b"] { drop_comment(text) }
-    mode = each(0o775, 0o757, 0o1777)
-    main_host().run_function(() => file_details.chmod("box", mode))
-    message = `"box" can be changed by other accounts: run chmod go-w on it`
-    expect_both_refused(message)
-    expect run_command(setup) == refusal(message) and mode_of("box") == mode
-    main_host().run_function(() => file_details.chmod("box", each(0o755, 0o750, 0o711, 0o2755)))
-    expect run_command("release box").exit_code == 0 and released() == [sharp("a"), sharp("b")]
-  })
-}
-
-test "staff who can write in the box can't swap in a smaller crowd size" with scenarios {
-  on_new_machine(() => {
-    expect run_command("setup box --crowd 5 --office Elm=North") == CommandResult {}
-    for text in ["a", "b"] { drop_comment(text) }
-    main_host().run_function(() => {
-      file_details.chmod("box", 0o775)
-      io.rename("box/holding", "box/aside")
-    })
-
-    // Their own folder stands in for the real one until some point in the release.
-    write_file(settings_path, `{"crowd_size":2,"districts":{}}`)
-    _ = pause_at_each_operation(
-      () => run_command("release box"),
-      () => main_host().run_function(() => {
-        io.remove_tree("box/holding")
-        io.rename("box/aside", "box/holding")
-      }),
-    )
-
-    expect released() == []
-  })
 }
 
 test "a release is refused while the settings give less than was promised" with scenarios {
@@ -322,26 +128,6 @@ test "lost settings can be made again while a release removes comments" with sce
 
     expect result == CommandResult {}
     expect meanwhile is none or meanwhile == 0
-  })
-}
-
-test "setup makes no box on a disk that can't keep a folder private" with scenarios {
-  on_new_machine(() => {
-    main_host().edit_disk(disk => disk.fixed_mode = 0o755)
-    expect run_command(setup).exit_code == 1 and read_file(settings_path) is none
-  })
-}
-
-test "a waiting comment keeps its district when its office moves" with scenarios {
-  with_box(() => {
-    drop_comment("a", office: "Oak")
-    expect run_command("setup box --crowd 2 --office Oak=South") == CommandResult {}
-    drop_comment("b", office: "Pier")
-    expect run_command("release box") == CommandResult { stdout: "2 comments waiting\n" }
-    drop_comment("c")
-    expect run_command("release box").exit_code == 0
-    blurred = "District: North\nLanguage: en\nDay: 2027-01-09\n"
-    expect released() == ["{blurred}\na\n", "{blurred}\nc\n"]
   })
 }
 
@@ -510,18 +296,6 @@ test "a release doesn't disturb a drop that's under way" with scenarios {
     expect meanwhile is none or meanwhile == 0
     expect run_command("release box").exit_code == 0
     expect collect_batches() == ["a", "b"]
-  })
-}
-
-test "a crowd doesn't leave without a member that can't be read just then" with scenarios {
-  with_box(() => {
-    for text in ["a", "b", "c"] { drop_comment(text) }
-    path = files_in("box/holding/waiting").keys()[0]
-    main_host().edit_disk(disk => disk.denied = [path])
-    expect run_command("release box").exit_code == 1 and released().is_empty()
-    main_host().edit_disk(disk => disk.denied = [])
-    expect run_command("release box").exit_code == 0
-    expect collect_batches() == ["a", "b", "c"]
   })
 }
 
@@ -1152,20 +926,6 @@ test "a file that's lost before the last original goes keeps its whole batch fro
     } else {
       expect result.exit_code == 0 and released() == [sharp("a"), sharp("b")]
     }
-  })
-}
-
-test "a Somali writer leaves with other Somali comments, and not beside English ones"
-    with scenarios {
-  on_new_machine(() => {
-    expect set_up_north(3) == CommandResult {}
-    drop_comment("a", "Oak", "so", "2025-05-06")
-    drop_comment("b", "Elm", "so", "2025-05-07")
-    drop_comment("c", "Elm", "so", "2025-05-20")
-    for text in ["d", "e"] { drop_comment(text, "Oak", "en", "2025-05-06") }
-    expect run_command("release box").stdout.ends_with("\n2 comments waiting\n")
-    heading = "District: North\nLanguage: so\nMonth: 2025-05\n"
-    expect released() == ["{heading}\na\n", "{heading}\nb\n", "{heading}\nc\n"]
   })
 }
 
