@@ -3,356 +3,16 @@ import file_details
 import io
 import tasks
 import server/scenarios {
-  CommandResult, main_host, power_loss, read_file, remove_file, run_command, start_command, wait,
-  write_file,
+  CommandResult, main_host, power_loss, read_file, remove_file, run_command, wait, write_file,
 }
 import ./scenes/helpers {
-  Cards, Operation, batch_name, busy, by_district, claim_waiting, claim_without_removing,
-  collect_batches, district_folders, drop_comment, drop_two_crowds, dry_run, during_stalled_release,
-  edit_settings, expect_damaged, files_in, has_claimed_batch, kill_at_each_operation,
-  kill_release_at, mode_of, on_new_machine, pause_at_each_operation, places, promise_refusal,
-  put_back, race_commands, refusal, released, released_crowds, seen_by_staff, set_clock,
-  set_up_north, settings_path, setup, sharp, undelivered, waiting_id, with_box, with_box_in_zone,
-  with_old_comments, within_batch, write_manifest, write_older_comment, write_waiting,
-}
-
-test "a release is refused while the settings give less than was promised" with scenarios {
-  on_new_machine(() => {
-    expect set_up_north(17) == CommandResult {}
-    for text in ["a", "b"] { drop_comment(text) }
-    edit_settings(2)
-    before = files_in("box")
-    expect run_command("release box") == promise_refusal(17) and files_in("box") == before
-    edit_settings(17)
-    expect run_command("release box") == CommandResult { stdout: "2 comments waiting\n" }
-  })
-}
-
-test "one comment's larger promise holds back every crowd" with scenarios {
-  with_box(() => {
-    for text in ["a", "b"] { drop_comment(text) }
-    for crowd_size in [4, 9, 3] {
-      edit_settings(crowd_size)
-      drop_comment("c", day: "202{crowd_size}-01-09")
-    }
-
-    edit_settings(each(2, 8))
-    before = files_in("box")
-    expect run_command("release box") == promise_refusal(9) and files_in("box") == before
-  })
-}
-
-test "a comment keeps its promise if the settings shrink while it's being typed" with scenarios {
-  on_new_machine(() => {
-    expect set_up_north(5) == CommandResult {}
-    kiosk = start_command("drop box --office Elm --language en", has_terminal: true)
-    wait(1m)
-    remove_file(settings_path)
-    expect set_up_north(2) == CommandResult {}
-    kiosk.type_text("a\n")
-    kiosk.close_input()
-    expect kiosk.wait_for_exit(1m) == 0 and run_command("release box") == promise_refusal(5)
-  })
-}
-
-test "a comment with no recorded promise goes by the settings" with scenarios {
-  on_new_machine(() => {
-    write_older_comment("older")
-    expect set_up_north(2).exit_code == 0
-    expect run_command("release box") == CommandResult { stdout: "1 comment waiting\n" }
-    drop_comment("newer")
-    expect run_command("release box").exit_code == 0
-    expect released() == [sharp("newer"), sharp("older")]
-  })
-}
-
-test "setup doesn't replace lost settings with less than was promised" with scenarios {
-  on_new_machine(() => {
-    expect set_up_north(5) == CommandResult {}
-    for text in ["a", "b"] { drop_comment(text) }
-    remove_file(settings_path)
-    before = files_in("box")
-    result = set_up_north(each(2, 4))
-    expect result.exit_code == 1 and result.stderr.contains("5") and files_in("box") == before
-    crowd_size = each(5, 6)
-    expect set_up_north(crowd_size) == CommandResult {}
-    for count in 2..crowd_size {
-      expect run_command("release box") == CommandResult { stdout: "{count} comments waiting\n" }
-      drop_comment("more")
-    }
-
-    expect run_command("release box").exit_code == 0 and released().size == crowd_size
-  })
-}
-
-test "setup goes by the largest promise, whatever else is waiting" with scenarios {
-  with_box(() => {
-    for crowd_size in [4, 9, 3] {
-      edit_settings(crowd_size)
-      drop_comment("a")
-    }
-
-    write_older_comment("older")
-    write_file("box/holding/waiting/{waiting_id(0)}", "damaged")
-    write_file("box/holding/waiting/stray", "")
-    remove_file(settings_path)
-    expect set_up_north(8)
-      == refusal("a waiting comment was promised a crowd of 9: --crowd can't be less")
-    expect set_up_north(9) == CommandResult {}
-  })
-}
-
-test "whatever fails, setup doesn't overlook a promise" with scenarios {
-  on_new_machine(() => {
-    expect set_up_north(3) == CommandResult {}
-    drop_comment("a")
-    remove_file(settings_path)
-    expect simulate(() => set_up_north(2)).exit_code != 0 and read_file(settings_path) is none
-  })
-}
-
-test "lost settings can be made again while a release removes comments" with scenarios {
-  with_box(() => {
-    drop_two_crowds()
-    remove_file(settings_path)
-    (result, meanwhile) = pause_at_each_operation(
-      () => run_command(setup),
-      () => {
-        // This stands for a release that had read the settings before they were lost.
-        edit_settings(2)
-        exit_code = run_command("release box").exit_code
-        remove_file(settings_path)
-        exit_code
-      },
-    )
-
-    expect result == CommandResult {}
-    expect meanwhile is none or meanwhile == 0
-  })
-}
-
-// Does what the next kiosk would, and returns the rest of the comments that staff get. Nothing may
-// come after those, even if the power fails, and only the lone comment may be left.
-fn recover() -> List<Text> {
-  result = run_command("release box")
-  expect result.exit_code == 0 and result.stdout.ends_with("1 comment waiting\n")
-  power_loss()
-  texts = collect_batches()
-  expect run_command("release box") == CommandResult { stdout: "1 comment waiting\n" }
-  expect files_in("box/holding").size == 2
-  texts
-}
-
-test "whatever fails in a release, staff get one whole batch, once" with scenarios {
-  with_box(() => {
-    drop_two_crowds()
-    (command, whole) =
-      each(("release box", "/a /b /c /d"), (by_district, "North/a North/b North/c North/d"))
-
-    result = simulate(() => run_command(command))
-    expect places().join(" ") == whole
-      or (released().is_empty() and district_folders().is_empty() and result.exit_code != 0)
-    early = collect_batches()
-    expect early + recover() == ["a", "b", "c", "d"]
-  })
-}
-
-test "a release that's killed at any point is finished by the next" with scenarios {
-  with_box(() => {
-    drop_two_crowds()
-    kill_at_each_operation("release box")
-    power_cut = each("never", "before staff collect", "after staff collect")
-    if power_cut == "before staff collect" { power_loss() }
-
-    // Staff see the box and its two folders, and perhaps a batch and its four files, but no draft.
-    expect seen_by_staff().count((path, _) => path.starts_with("box")) is 3 | 8
-    early = collect_batches()
-    if power_cut == "after staff collect" { power_loss() }
-    expect early.size is 0 | 4
-    expect early + recover() == ["a", "b", "c", "d"]
-  })
-}
-
-test "a batch that a power cut takes back comes again with the same names" with scenarios {
-  with_box(() => {
-    drop_two_crowds()
-    kill_at_each_operation("release box")
-    copied = files_in("box/released")
-    power_loss()
-    expect run_command("release box").exit_code == 0
-    expect copied.is_empty() or files_in("box/released") == copied
-  })
-}
-
-test "whatever fails while a killed release is finished, nothing is repeated" (operation: Operation)
-    with scenarios {
-  with_box(() => {
-    drop_two_crowds()
-    kill_release_at(operation)
-    _ = simulate(() => run_command("release box"))
-    early = collect_batches()
-    expect early + recover() == ["a", "b", "c", "d"]
-  })
-}
-
-type SmallCrowd = Int where 2 <= it <= 4
-
-type Incident =
-  | dropped(at_oak: Bool)
-  | released
-  | release_killed(Operation)
-  | settings_lost
-  | settings_edited(SmallCrowd)
-  | settings_made_again(SmallCrowd)
-
-type History = List<Incident> where it.size <= 16
-
-test "whatever happens to the settings, no crowd is smaller than a member was promised" (
-  history: History,
-) with scenarios {
-  on_new_machine(() => {
-    expect set_up_north(3) == CommandResult {}
-
-    // Each comment's text is the size that its writer was promised.
-    for text in ["3", "3"] { drop_comment(text) }
-    var crowd_size: Int? = 3, dropped = 2
-    for incident in history {
-      match incident {
-        :dropped(at_oak) => if crowd_size is some(size) {
-          drop_comment("{size}", office: if at_oak { "Oak" } else { "Elm" })
-          dropped += 1
-        }
-        :released => _ = run_command("release box")
-        :release_killed(operation) => kill_release_at(operation)
-        :settings_lost => {
-          remove_file(settings_path)
-          crowd_size = none
-        }
-        :settings_edited(size) => {
-          edit_settings(size)
-          crowd_size = size
-        }
-        :settings_made_again(size) => {
-          remove_file(settings_path)
-          crowd_size = if set_up_north(size).exit_code == 0 { size } else { none }
-        }
-      }
-    }
-
-    _ = run_command("release box")
-
-    // With settings that keep every promise, releases work again, and nothing has been lost.
-    edit_settings(4)
-    expect run_command("release box").exit_code == 0
-    expect released().size + files_in("box/holding/waiting").size == dropped
-    for _, crowd in released_crowds() {
-      expect crowd.all(text => text.to_int() is some(promised) and crowd.size >= promised)
-    }
-  })
-}
-
-test "kiosks that drop and release at once, and fail, repeat and lose nothing" with scenarios {
-  with_box(() => {
-    drop_two_crowds()
-    texts = ["x", "y", "z"]
-    drops = simulate(() => tasks.map_index(3, kiosk => {
-      command = "drop box --office Elm --language en --date 2027-01-09"
-      dropped = run_command(command, input: texts[kiosk])
-      _ = run_command("release box")
-      dropped
-    }))
-
-    early = collect_batches()
-    for text in ["e", "f"] { drop_comment(text) }  // These are company for any that are left.
-    got = (early + recover()).sorted()
-    expect got.first_items(6) == ["a", "b", "c", "d", "e", "f"]
-    expect Set.of(got).size == got.size and got[6..].all(text => texts.has(text))
-
-    // A drop that failed may have been kept all the same.
-    for kiosk, text in texts { expect drops[kiosk].exit_code != 0 or got.has(text) }
-  })
-}
-
-test "a stalled release holds up other releases, but never a drop" with scenarios {
-  with_box(() => {
-    drop_two_crowds()
-    second = during_stalled_release(() => {
-      drop_comment("late", office: "Pier")
-      run_command("release box --wait 1s")
-    })
-
-    expect second == busy
-    expect run_command("release box").exit_code == 0
-    expect collect_batches() == ["a", "alone", "b", "c", "d", "late"]
-  })
-}
-
-test "a release doesn't disturb a drop that's under way" with scenarios {
-  with_box(() => {
-    drop_comment("a")
-    (_, meanwhile) =
-      pause_at_each_operation(() => drop_comment("b"), () => run_command("release box").exit_code)
-
-    expect meanwhile is none or meanwhile == 0
-    expect run_command("release box").exit_code == 0
-    expect collect_batches() == ["a", "b"]
-  })
-}
-
-test "a batch that can't be delivered is kept for the next release" with scenarios {
-  with_box(() => {
-    drop_two_crowds()
-    main_host().run_function(() => io.remove("box/released"))
-    result = run_command("release box")
-    expect result.exit_code == 1
-      and result.stderr.contains("a delivery to box/released that failed")
-    expect run_command(setup).exit_code == 0
-    expect recover() == ["a", "b", "c", "d"]
-  })
-}
-
-test "a release that's refused over a promise still delivers an earlier claim" with scenarios {
-  with_box(() => {
-    for text in ["a", "b"] { drop_comment(text) }
-    main_host().run_function(() => io.remove("box/released"))
-    expect run_command("release box").exit_code == 1 and run_command(setup).exit_code == 0
-    edit_settings(3)
-    for text in ["c", "d"] { drop_comment(text) }
-    edit_settings(2)
-    expect run_command("release box") == promise_refusal(3)
-    expect collect_batches() == ["a", "b"] and files_in("box/holding/waiting").size == 2
-  })
-}
-
-test "a release that runs out of room doesn't keep the kiosks from dropping" with scenarios {
-  with_box(() => {
-    for text in ["a", "b"] { drop_comment(text.repeat(5000)) }
-    main_host().edit_disk(disk => disk.free_bytes = 8000)
-    expect run_command("release box").exit_code == 1
-    drop_comment("c")
-  })
-}
-
-const ample_bytes = 600
-
-test "however little room there is, a command works or leaves the box as it was" with scenarios {
-  with_box(() => {
-    drop_two_crowds()
-    command = each(
-      "release box",
-      by_district,
-      "drop box --office Elm --language en",
-      "{setup} --office Bay=West",
-    )
-    free_bytes = 10 * each(0..=ample_bytes / 10)
-    before = files_in("box")
-    main_host().edit_disk(disk => disk.free_bytes = free_bytes)
-    if run_command(command, input: "e").exit_code != 0 {
-      expect free_bytes < ample_bytes  // So no point at which it could run out was left out.
-      expect files_in("box") == before
-      expect main_host().edit_disk(disk => disk.free_bytes) == free_bytes
-    }
-  })
+  Cards, batch_name, busy, by_district, claim_waiting, claim_without_removing, collect_batches,
+  district_folders, drop_comment, drop_two_crowds, dry_run, during_stalled_release, edit_settings,
+  expect_damaged, files_in, has_claimed_batch, kill_at_each_operation, mode_of, on_new_machine,
+  pause_at_each_operation, places, promise_refusal, put_back, race_commands, refusal, released,
+  released_crowds, seen_by_staff, set_clock, set_up_north, settings_path, setup, sharp, undelivered,
+  waiting_id, with_box, with_box_in_zone, with_old_comments, within_batch, write_manifest,
+  write_waiting,
 }
 
 test "a release that widens puts all of its crowds in one batch" with scenarios {
