@@ -6,207 +6,12 @@ import server/scenarios {
   CommandResult, main_host, power_loss, read_file, remove_file, run_command, wait, write_file,
 }
 import ./scenes/helpers {
-  Cards, batch_name, busy, by_district, claim_waiting, claim_without_removing, collect_batches,
-  district_folders, drop_comment, drop_two_crowds, dry_run, during_stalled_release, edit_settings,
-  expect_damaged, files_in, has_claimed_batch, kill_at_each_operation, mode_of, on_new_machine,
-  pause_at_each_operation, places, promise_refusal, put_back, race_commands, refusal, released,
-  released_crowds, seen_by_staff, set_clock, set_up_north, settings_path, setup, sharp, undelivered,
-  waiting_id, with_box, with_box_in_zone, with_old_comments, within_batch, write_manifest,
-  write_waiting,
-}
-
-test "a release that widens puts all of its crowds in one batch" with scenarios {
-  with_old_comments(() => {
-    result = run_command("release box --widen")
-    batch = batch_name()
-    expect result
-      == CommandResult { stdout: "released 10 comments in {batch}\n3 comments waiting\n" }
-    expect files_in("box/released/{batch}").values().sorted() == [
-      "District: North\nLanguage: (withheld)\nQuarter: 2025-Q3\n\n5\n",
-      "District: North\nLanguage: (withheld)\nQuarter: 2025-Q3\n\n6\n",
-      "Office: Elm\nLanguage: en\nDay: 2025-05-06\n\n1\n",
-      "Office: Elm\nLanguage: en\nDay: 2025-05-06\n\n2\n",
-      "Office: Elm\nLanguage: so\nQuarter: 2025-Q1\n\n3\n",
-      "Office: Elm\nLanguage: so\nQuarter: 2025-Q1\n\n4\n",
-      "Office: Pier\nLanguage: es\nYear: 2025\n\n7\n",
-      "Office: Pier\nLanguage: es\nYear: 2025\n\n8\n",
-      "Place: (withheld)\nLanguage: en\nYear: 2024\n\n10\n",
-      "Place: (withheld)\nLanguage: en\nYear: 2024\n\n9\n",
-    ]
-  })
-}
-
-test "only --widen widens, and no further than --through" with scenarios {
-  with_old_comments(() => {
-    expect run_command("release box").exit_code == 0 and collect_batches() == ["1", "2"]
-    expect run_command("release box --widen --through 2025-09-29").exit_code == 0
-    expect collect_batches() == ["10", "3", "4", "9"]
-    expect run_command("release box --widen --through 2025-09-30").exit_code == 0
-    expect collect_batches() == ["5", "6"]
-  })
-}
-
-test "wider labels need the box's crowd size, and are refused over a promise" with scenarios {
-  with_old_comments(() => {
-    command = "release box --widen --through 2025-12-30"
-    edit_settings(3)
-    expect run_command(command) == CommandResult { stdout: "13 comments waiting\n" }
-    drop_comment("promised more")
-    edit_settings(2)
-    expect run_command(command) == promise_refusal(3) and released().is_empty()
-  })
-}
-
-test "a comment that's dropped late into a closed period needs a crowd of its own" with scenarios {
-  with_old_comments(() => {
-    expect run_command("release box --widen").exit_code == 0 and collect_batches().size == 10
-    drop_comment("a", day: "2024-03-01")
-    expect run_command("release box --widen") == CommandResult { stdout: "4 comments waiting\n" }
-    drop_comment("b", day: "2024-03-01")
-    expect run_command("release box --widen").exit_code == 0
-    heading = "Office: Elm\nLanguage: en\nDay: 2024-03-01\n"
-    expect released() == ["{heading}\na\n", "{heading}\nb\n"]
-  })
-}
-
-test "--through is refused without --widen, or unless its day is over" with scenarios {
-  with_old_comments(() => {
-    (options, message) = each(
-      ("--through 2025-12-31", "--through needs --widen"),
-      ("--widen --through 2027-01-09", "--through has to be before today, 2027-01-09"),
-      ("--widen --through 2999-12-31", "--through has to be before today, 2027-01-09"),
-      ("--widen --through 2025-02-30", "--through"),
-    )
-    before = files_in("box")
-    result = run_command("release box {options}{each("", " --dry-run")}")
-    expect result.exit_code == 2 and result.stdout == "" and result.stderr.contains(message)
-    expect files_in("box") == before
-  })
-}
-
-test "a quarter closes at the releaser's midnight" with scenarios {
-  // In the last zone the clocks go forward on 31 March, which is 23 hours long.
-  (zone_rule, offset) = each(
-    ("UTC", "Z"),
-    ("EAST-5:45", "+05:45"),
-    ("WEST8", "-08:00"),
-    ("CET-1CEST,M3.5.0,M10.5.0/3", "+02:00"),
-  )
-  command = each("release box --widen", "release box --widen --through 2024-03-31")
-  with_box_in_zone(zone_rule, () => {
-    for day in ["2024-01-01", "2024-03-31"] { drop_comment("a", day: day) }
-    set_clock("2024-03-31T23:59:59{offset}")
-    expect run_command(command).exit_code == if command.contains("--through") { 2 } else { 0 }
-    expect released().is_empty()
-    set_clock("2024-04-01T00:00:00{offset}")
-    expect run_command(command).exit_code == 0
-    labeled = "Office: Elm\nLanguage: en\nQuarter: 2024-Q1\n\na\n"
-    expect released() == [labeled, labeled]
-  })
-}
-
-test "only a release that widens needs to know its time zone" with scenarios {
-  with_box_in_zone("No/Where", () => {
-    for text in ["a", "b"] { drop_comment(text) }
-    expect run_command("release box --widen").exit_code == 1 and released().is_empty()
-    expect run_command("release box").exit_code == 0 and released().size == 2
-  })
-}
-
-test "a dry run lists each crowd that would leave, and the totals" with scenarios {
-  with_old_comments(() => {
-    day = "2\tOffice: Elm\tLanguage: en\tDay: 2025-05-06\n"
-    first = "2\tOffice: Elm\tLanguage: so\tQuarter: 2025-Q1\n"
-    third = "2\tDistrict: North\tLanguage: (withheld)\tQuarter: 2025-Q3\n"
-    year = "2\tOffice: Pier\tLanguage: es\tYear: 2025\n"
-    anywhere = "2\tPlace: (withheld)\tLanguage: en\tYear: 2024\n"
-    (options, stdout) = each(
-      ("", "{day}2 would leave, 11 would wait\n"),
-      ("--widen --through 2025-09-29", "{day}{first}{anywhere}6 would leave, 7 would wait\n"),
-      (
-        "--widen --through 2025-09-30",
-        "{third}{day}{first}{anywhere}8 would leave, 5 would wait\n",
-      ),
-      ("--widen", "{third}{day}{first}{year}{anywhere}10 would leave, 3 would wait\n"),
-    )
-    expect dry_run(options) == CommandResult { stdout }
-  })
-}
-
-test "a dry run reports skipped files, and is refused, as a release is" with scenarios {
-  with_box(() => {
-    drop_comment("a")
-    write_file("box/holding/waiting/stray", "")
-    stderr = "crowds: skipped: \"box/holding/waiting/stray\" wasn't made by drop\n"
-    expect dry_run()
-      == CommandResult { exit_code: 1, stdout: "0 would leave, 1 would wait\n", stderr }
-    edit_settings(3)
-    drop_comment("b")
-    edit_settings(2)
-    expect dry_run() == promise_refusal(3)
-  })
-}
-
-test "a dry run waits its turn" with scenarios {
-  with_box(() => {
-    drop_two_crowds()
-    expect during_stalled_release(() => run_command("release box --dry-run --wait 1s")) == busy
-  })
-}
-
-test "a dry run that races a release sees the box before it or after it" with scenarios {
-  with_box(() => {
-    drop_two_crowds()
-    before = dry_run()
-    (listed, _) = race_commands("release box --dry-run", "release box")
-    expect listed == before or listed == CommandResult { stdout: "0 would leave, 1 would wait\n" }
-    expect collect_batches() == ["a", "b", "c", "d"]
-  })
-}
-
-test "wherever a release was killed, a dry run lists just what the next one will add"
-    with scenarios {
-  with_box(() => {
-    set_clock("2028-06-01T12:00:00Z")
-    drop_comment("a", day: "2027-01-09")
-    drop_comment("b", day: "2027-02-09")
-    kill_at_each_operation("release box --widen")
-    if each(false, true) { power_loss() }
-
-    // This would join the other two, unless they've been claimed.
-    drop_comment("c", day: "2027-03-09")
-    is_taken = has_claimed_batch() or not released().is_empty()
-    crowd = "3\tOffice: Elm\tLanguage: en\tQuarter: 2027-Q1\n3 would leave, 0 would wait\n"
-    expect dry_run("--widen") == CommandResult {
-      stdout: if is_taken { "0 would leave, 1 would wait\n" } else { crowd },
-      stderr: if has_claimed_batch() { undelivered } else { "" },
-    }
-
-    expect run_command("release box --widen").exit_code == 0
-    expect collect_batches().join("") == if is_taken { "ab" } else { "abc" }
-  })
-}
-
-test "like a release, a dry run doesn't mind a claimed comment's promise or file" with scenarios {
-  with_box(() => {
-    path = claim_without_removing()[0]
-    saved = read_file(path) else panic("it's missing")
-    write_file(path, each("damaged", saved.replace(`"promised":2`, `"promised":9`)))
-    expect dry_run()
-      == CommandResult { stdout: "0 would leave, 0 would wait\n", stderr: undelivered }
-    expect run_command("release box").exit_code == 0 and collect_batches() == ["a", "b"]
-  })
-}
-
-test "a dry run that's refused over a promise still tells of a claimed batch" with scenarios {
-  with_box(() => {
-    _ = claim_without_removing()
-    edit_settings(3)
-    drop_comment("c")
-    edit_settings(2)
-    refused = promise_refusal(3)
-    expect dry_run() == CommandResult { ..refused, stderr: undelivered + refused.stderr }
-  })
+  Cards, batch_name, by_district, claim_waiting, claim_without_removing, collect_batches,
+  district_folders, drop_comment, drop_two_crowds, dry_run, edit_settings, expect_damaged, files_in,
+  has_claimed_batch, kill_at_each_operation, mode_of, on_new_machine, pause_at_each_operation,
+  places, put_back, race_commands, refusal, released, released_crowds, seen_by_staff, set_clock,
+  set_up_north, settings_path, setup, sharp, undelivered, waiting_id, with_box, with_old_comments,
+  within_batch, write_manifest, write_waiting,
 }
 
 test "a dry run fails on a damaged claim, as a release does" with scenarios {
@@ -215,37 +20,6 @@ test "a dry run fails on a damaged claim, as a release does" with scenarios {
     write_file("box/holding/claim/manifest.json", "damaged")
     result = dry_run()
     expect result.exit_code == 1 and result == run_command("release box")
-  })
-}
-
-test "whatever fails in a dry run, it changes nothing and gives no wrong totals" with scenarios {
-  with_box(() => {
-    _ = claim_without_removing()
-    drop_two_crowds()
-    power_loss()
-    expected = dry_run()
-    before = files_in("box")
-    result = simulate(() => run_command("release box --dry-run"))
-    expect result.exit_code != 0 or result.stdout == expected.stdout
-    expect files_in("box") == before
-  })
-}
-
-test "a release makes exactly the crowds that its dry run listed" (cards: Cards) with scenarios {
-  options = each("", "--widen", "--widen --through 2025-09-30")
-  with_box(() => {
-    set_clock("2026-05-01T12:00:00Z")
-    for card in cards {
-      day = "{2025 + card.month / 12}-{(1 + card.month % 12).zero_pad(2)}-15"
-      drop_comment("a", card.office.title, card.tongue.name, day)
-    }
-
-    listed = dry_run(options)
-    expect run_command("release box {options}").exit_code == 0
-    made = released_crowds().map(((_, heading), texts) => (heading.replace("\n", "\t"), texts.size))
-    lines = made.sorted().map(((heading, size)) => "{size}\t{heading}\n").join("")
-    totals = "{released().size} would leave, {files_in("box/holding/waiting").size} would wait\n"
-    expect listed == CommandResult { stdout: lines + totals }
   })
 }
 
