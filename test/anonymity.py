@@ -1,16 +1,11 @@
 #!/usr/bin/env python3
 """Looks at a real box as curious staff would, for signs of where and when a comment was written."""
-import os
 import subprocess
 from pathlib import Path
 
-PROGRAM = os.environ["PROGRAM"]
+from helpers import details_of, only_batch, run
+
 COUNT = 24
-
-
-def run(*arguments, text=""):
-    command = [PROGRAM, *arguments]
-    subprocess.run(command, input=text, text=True, check=True, stdout=subprocess.DEVNULL)
 
 
 def birth_and_change_times(files):
@@ -21,12 +16,8 @@ def birth_and_change_times(files):
 
 def seen_by_staff():
     """Returns the details of all that can be reached without opening box/holding."""
-    paths = [Path("."), Path("box"), *Path("box").iterdir(), *Path("box/released").rglob("*")]
-    stats = {path: path.lstat() for path in paths}
-    return {
-        path: (stat.st_ino, stat.st_size, stat.st_nlink, stat.st_mtime_ns, stat.st_ctime_ns)
-        for path, stat in stats.items()
-    }
+    box = Path("box")
+    return details_of([Path("."), box, *box.iterdir(), *Path("box/released").rglob("*")])
 
 
 # Every comment has its own office, language and day, so the batch hides all three.
@@ -43,8 +34,7 @@ assert seen_by_staff() == before
 waiting = sorted(Path("box/holding/waiting").iterdir())
 waiting_inodes = {file.stat().st_ino for file in waiting}
 run("release", "box")
-[batch] = Path("box/released").iterdir()
-files = sorted(batch.iterdir())
+files = sorted(only_batch("box").iterdir())
 
 # No file takes over a waiting comment's inode, or any eight characters of its name.
 assert not waiting_inodes & {file.stat().st_ino for file in files}

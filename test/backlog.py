@@ -1,21 +1,17 @@
 #!/usr/bin/env python3
 """Releases a large backlog, with one very long comment. An argument sets how many comments."""
 import collections
-import json
-import os
 import random
-import subprocess
 import sys
-from pathlib import Path
 
-PROGRAM = os.environ["PROGRAM"]
+from helpers import only_batch, run, waiting_texts, write_waiting
+
 CROWD = 10
 COUNT = int(sys.argv[1]) if len(sys.argv) > 1 else 20_000
 
-subprocess.run([PROGRAM, "setup", "box", f"--crowd={CROWD}", "--office=O0=D0"], check=True)
+run("setup", "box", f"--crowd={CROWD}", "--office=O0=D0")
 long_text = "word " * 2_000_000 + "end"
-options = ["--office=O0", "--language=en", "--date=2027-01-01"]
-subprocess.run([PROGRAM, "drop", "box", *options], input=long_text, text=True, check=True)
+run("drop", "box", "--office=O0", "--language=en", "--date=2027-01-01", text=long_text)
 
 # The rest are written directly, since a process for each would take minutes.
 rng = random.Random(1)
@@ -27,15 +23,13 @@ for number in range(COUNT):
         "language": rng.choices(["en", "es", "vi", "so"], [80, 15, 4, 1])[0],
         "day": f"2027-{rng.randint(1, 2):02}-{rng.randint(1, 28):02}",
     }
-    saved = json.dumps({"origin": origin, "text": str(number)})
-    Path(f"box/holding/waiting/{rng.getrandbits(128):032x}.json").write_text(saved)
+    write_waiting("box", rng.getrandbits(128), origin, str(number))
 
-subprocess.run([PROGRAM, "release", "box"], check=True)
-[batch] = Path("box/released").iterdir()
-parts = [file.read_text().split("\n\n") for file in batch.iterdir()]
+run("release", "box")
+parts = [file.read_text().split("\n\n") for file in only_batch("box").iterdir()]
 assert min(collections.Counter(heading for heading, _ in parts).values()) >= CROWD
 
-held = [json.loads(file.read_text())["text"] for file in Path("box/holding/waiting").iterdir()]
+held = waiting_texts("box")
 assert len(held) <= 5 * 2 * (CROWD - 1)  # Each month of each district can be short of a crowd.
 texts = [text.strip() for _, text in parts] + held
 assert sorted(texts) == sorted([str(number) for number in range(COUNT)] + [long_text])

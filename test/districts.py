@@ -5,13 +5,12 @@ Arguments set how many comments there are, and how many districts besides those 
 """
 import collections
 import json
-import os
 import random
-import subprocess
 import sys
 from pathlib import Path
 
-PROGRAM = os.environ["PROGRAM"]
+from helpers import only_batch, run, write_waiting
+
 CROWD = 3
 COUNT, PLAIN = map(int, sys.argv[1:]) if len(sys.argv) > 1 else (4_000, 100)
 FOLDERS = ["North", "north", "East Bay", "\u00cele", "I\u0302le", "x" * 255, "\u00e9" * 127 + "e"]
@@ -22,9 +21,8 @@ DISTRICTS = FOLDERS + NO_FOLDERS + [f"D{number}" for number in range(PLAIN)]
 # Each district has two offices, but the settings lack every seventh office.
 OFFICES = {f"O{n}": DISTRICTS[n // 2] for n in range(2 * len(DISTRICTS)) if n % 7 != 6}
 
-
-def run(*arguments):
-    return subprocess.check_output([PROGRAM, *arguments], text=True, umask=0o077)
+# A folder's permissions mustn't depend on the umask, so the program is given a strict one.
+UMASK = 0o077
 
 
 def details(path):
@@ -34,18 +32,16 @@ def details(path):
 
 def release(box, origins, *options):
     """Returns a dry run's lines, and the batch that then leaves. Each text is a position."""
-    run("setup", box, f"--crowd={CROWD}", "--office=O0=North")
+    run("setup", box, f"--crowd={CROWD}", "--office=O0=North", umask=UMASK)
 
     # These are written directly, since one name isn't in NFC form, as an older box's may not be.
     settings = {"crowd_size": CROWD, "districts": OFFICES}
     Path(f"{box}/holding/settings.json").write_text(json.dumps(settings))
     for number, origin in enumerate(origins):
-        saved = json.dumps({"origin": origin, "text": str(number), "promised": CROWD})
-        Path(f"{box}/holding/waiting/{number:032x}.json").write_text(saved)
-    listed = run("release", box, "--widen", "--dry-run", *options).splitlines()
-    run("release", box, "--widen", *options)
-    [batch] = Path(box, "released").iterdir()
-    return listed, batch
+        write_waiting(box, number, origin, str(number), promised=CROWD)
+    listed = run("release", box, "--widen", "--dry-run", *options, umask=UMASK).splitlines()
+    run("release", box, "--widen", *options, umask=UMASK)
+    return listed, only_batch(box)
 
 
 def check(box, origins):

@@ -8,15 +8,11 @@ import time
 from concurrent.futures import ThreadPoolExecutor, wait
 from pathlib import Path
 
-PROGRAM = os.environ["PROGRAM"]
+from helpers import PROGRAM, run, waiting_texts
+
 CROWD, KIOSKS, DROPS = 3, 6, 40
 OFFICES = {"Elm": "North", "Oak": "North", "Pier": "South"}
 received = []
-
-
-def run(*arguments, text=""):
-    command = [PROGRAM, *arguments]
-    return subprocess.run(command, input=text, text=True, check=True, stdout=subprocess.PIPE).stdout
 
 
 def drop(text, office, language, day):
@@ -64,8 +60,8 @@ with ThreadPoolExecutor(KIOSKS) as pool:
 waiting = int(run("release", "box").splitlines()[-1].split()[0])
 collect()
 assert waiting <= 2 * (CROWD - 1), waiting  # Each district can be short of a crowd.
-held = [file.read_text() for file in Path("box/holding/waiting").iterdir()]
+held = waiting_texts("box")
 assert len(held) == waiting and len(received) + waiting == KIOSKS * DROPS, (len(received), held)
 for text in [f"{number}-{count}" for number in range(KIOSKS) for count in range(DROPS)]:
-    assert received.count(text) + sum(f'"{text}"' in saved for saved in held) == 1, text
+    assert received.count(text) + held.count(text) == 1, text
 assert sorted(os.listdir("box/holding")) == ["settings.json", "waiting"]

@@ -1,19 +1,16 @@
 #!/usr/bin/env python3
-"""Widens a large, thin backlog, and compares the dry run and the batch with the ticket's steps.
+"""Widens a large, thin backlog, and compares the dry run and the batch with a slow model.
 
-An argument sets how many comments.
+The model follows the eighteen steps in README.md. An argument sets how many comments.
 """
 import calendar
 import collections
 import datetime
-import json
-import os
 import random
-import subprocess
 import sys
-from pathlib import Path
 
-PROGRAM = os.environ["PROGRAM"]
+from helpers import only_batch, run, snapshot, waiting_texts, write_waiting
+
 CROWD = 5
 COUNT = int(sys.argv[1]) if len(sys.argv) > 1 else 10_000
 THROUGH = datetime.date(2024, 11, 15)
@@ -48,12 +45,7 @@ def heading(origin, span, place, shows_language):
     return f"{place}: {where}\tLanguage: {language}\t{span}: {dates.get(span, day.year)}"
 
 
-def snapshot():
-    stats = {path: path.lstat() for path in [Path("box"), *Path("box").rglob("*")]}
-    return {path: (stat.st_ino, stat.st_mtime_ns, stat.st_ctime_ns) for path, stat in stats.items()}
-
-
-subprocess.run([PROGRAM, "setup", "box", f"--crowd={CROWD}", "--office=O0=D0"], check=True)
+run("setup", "box", f"--crowd={CROWD}", "--office=O0=D0")
 
 # Some offices are far busier than others, so that crowds form at many steps.
 rng = random.Random(1)
@@ -67,8 +59,7 @@ for number in range(COUNT):
         "day": str(datetime.date(2023, 1, 1) + datetime.timedelta(rng.randrange(731))),
     }
     waiting[str(number)] = origin
-    saved = json.dumps({"origin": origin, "text": str(number), "promised": CROWD})
-    Path(f"box/holding/waiting/{rng.getrandbits(128):032x}.json").write_text(saved)
+    write_waiting("box", rng.getrandbits(128), origin, str(number), promised=CROWD)
 
 expected = {}
 for step in STEPS:
@@ -79,18 +70,16 @@ for step in STEPS:
     expected.update(leaving)
     waiting = {text: origin for text, origin in waiting.items() if text not in leaving}
 
-command = [PROGRAM, "release", "box", "--widen", f"--through={THROUGH}"]
-before = snapshot()
-listed = subprocess.check_output([*command, "--dry-run"], text=True).splitlines()
-assert snapshot() == before
+command = ["release", "box", "--widen", f"--through={THROUGH}"]
+before = snapshot("box")
+listed = run(*command, "--dry-run").splitlines()
+assert snapshot("box") == before
 crowds = sorted(collections.Counter(expected.values()).items())
 totals = f"{len(expected)} would leave, {len(waiting)} would wait"
 assert listed == [f"{size}\t{shown}" for shown, size in crowds] + [totals]
 
-subprocess.run(command, check=True)
-[batch] = Path("box/released").iterdir()
-parts = [file.read_text().split("\n\n") for file in batch.iterdir()]
+run(*command)
+parts = [file.read_text().split("\n\n") for file in only_batch("box").iterdir()]
 got = [(text.strip(), shown.replace("\n", "\t")) for shown, text in parts]
 assert sorted(got) == sorted(expected.items())
-held = [json.loads(file.read_text())["text"] for file in Path("box/holding/waiting").iterdir()]
-assert sorted(held) == sorted(waiting)
+assert sorted(waiting_texts("box")) == sorted(waiting)
