@@ -28,6 +28,7 @@ pub fn propose(turn: Turn, claimed: Set<Text>, crowd_size: CrowdSize, through: D
     every comment in comments { comment.may_leave_among(size) }
   }
 
+  // That plan is the one that's returned, and so it keeps every promise.
   claim if succeeds {
     any crowds.plan returned plan { identical(result.plan, plan) }
   }
